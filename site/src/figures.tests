@@ -1,0 +1,21 @@
+fn allowed(typed: Str, from: Int, to: Int) -> List<Int> {
+  figures = Figures.read(typed) else panic("{typed} should read")
+  List.filled_by(to - from + 1, i => from + i).filter(number => figures.allow(number))
+}
+
+test "a smudge stands for exactly one figure" {
+  expect allowed("?9", 1, 31) == [19, 29]
+  expect allowed("?", 1, 31) == [1, 2, 3, 4, 5, 6, 7, 8, 9]
+  expect allowed("17?4", 100, 1730) == [1704, 1714, 1724]
+}
+
+test "brackets give the readings of one figure" {
+  expect allowed("1[67][38]0", 1000, 2000) == [1630, 1680, 1730, 1780]
+}
+
+expect allowed(" ", 1, 31).size == 31
+expect allowed(" 09 ", 1, 31) == [9]
+
+test "anything else doesn't read" {
+  expect Figures.read(each("9th", "1[2", "1[]", "1]", "[?]", "-1", "1 2", "é")) is none
+}
