@@ -1,4 +1,6 @@
 import ./calendar { Calendar, Date, Day, Month }
+import ./clues { Clues, Heading, Years }
+import ./figures { Figures }
 
 pub fn julian(day: Int, month: Month, year: Int) -> Day {
   Calendar.julian.day_of(Date { year, month, day })
@@ -6,4 +8,14 @@ pub fn julian(day: Int, month: Month, year: Int) -> Day {
 
 pub fn gregorian(day: Int, month: Month, year: Int) -> Day {
   Calendar.gregorian.day_of(Date { year, month, day })
+}
+
+pub fn legible(typed: Str) -> Figures { Figures.read(typed) else panic("{typed} should read") }
+
+// A letter of 1700 to 1729 that's headed only "Tuesday, February 9".
+pub fn tuesday_letter() -> Clues {
+  Clues {
+    heading: Heading { weekdays: [:tuesday], months: [:february], day: legible("9") },
+    years: Years { from: 1700, to: 1729 },
+  }
 }

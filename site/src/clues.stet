@@ -1,0 +1,97 @@
+// What the archivist knows, and what it means for a day to fit that.
+import ./calendar { Calendar, Day, Month, Weekday, first_gregorian_day, weekday_of }
+import ./figures { Figures }
+import ./year_start { YearStart }
+
+// Years weren't counted from the Incarnation before the sixth century.
+pub const earliest_year = 500
+pub const latest_year = 2100
+
+// Four years is enough for a letter that missed the Manila galleon.
+pub const longest_delay = 1500
+
+pub type Year = Int where earliest_year <= it <= latest_year
+pub type Wait = Int where 0 <= it <= longest_delay
+
+// These are counted from 1 January in the writer's calendar, and include both ends.
+pub data Years { from: Year, to: Year } where from <= to
+
+// The days from the writing of the letter to the writing of its reply, including both ends.
+pub data Delay { least: Wait, most: Wait } where least <= most
+
+// The date at the head of a letter. Each list has what's possible, and is empty if anything is.
+pub data Heading {
+  weekdays: List<Weekday> = [],
+  months: List<Month> = [],
+  day: Figures = Figures {},
+  year: Figures = Figures {},
+  calendars: List<Calendar> = [],
+  year_starts: List<YearStart> = [],
+}
+
+pub data Reply { heading: Heading, delay: Delay }
+pub data Clues { heading: Heading, years: Years, reply: Reply? = none }
+
+pub fn allows<T: Equal>(choices: [T], value: T) -> Bool { choices.is_empty() or choices.has(value) }
+
+// This is the definition that the search is held to.
+pub spec fn fits(clues: Clues, day: Day) -> Bool {
+  fits_letter(clues.heading, clues.years, day)
+    and (if clues.reply is some(reply) { is_answered(reply, day) } else { true })
+}
+
+pub spec fn fits_letter(heading: Heading, years: Years, day: Day) -> Bool {
+  any calendar: Calendar {
+    years.from <= calendar.year_of(day) <= years.to and could_write(heading, calendar, day)
+  }
+}
+
+pub spec fn is_answered(reply: Reply, day: Day) -> Bool {
+  any later: Day {
+    reply.delay.least <= later - day <= reply.delay.most and could_head(reply.heading, later)
+  }
+}
+
+pub spec fn could_head(heading: Heading, day: Day) -> Bool {
+  could_write(heading, :julian, day) or could_write(heading, :gregorian, day)
+}
+
+// Whether someone who used `calendar` could have written this heading on `day`.
+pub spec fn could_write(heading: Heading, calendar: Calendar, day: Day) -> Bool {
+  opaque
+
+  (calendar == :julian or day >= first_gregorian_day)
+    and allows(heading.calendars, calendar)
+    and allows(heading.weekdays, weekday_of(day))
+    and allows(heading.months, calendar.date_of(day).month)
+    and heading.day.allow(calendar.date_of(day).day)
+    and any start: YearStart {
+      allows(heading.year_starts, start) and heading.year.allow(start.written_year(calendar, day))
+    }
+}
+
+pub fn Heading.fits_in(self, calendar: Calendar, day: Day) -> Bool {
+  claim result == could_write(self, calendar, day)
+
+  if not allows(@weekdays, weekday_of(day)) or not allows(@calendars, calendar) { return false }
+  if calendar == :gregorian and day < first_gregorian_day { return false }
+
+  date = calendar.date_of(day)
+  if not allows(@months, date.month) or not @day.allow(date.day) { return false }
+  YearStart.all.any(start => @fits_year(start, calendar, day))
+}
+
+pub fn Heading.fits_year(self, start: YearStart, calendar: Calendar, day: Day) -> Bool {
+  allows(@year_starts, start) and @year.allow(start.written_year(calendar, day))
+}
+
+// Whether the letter itself, leaving any reply aside, can be read as `day` in this calendar.
+pub fn Clues.reads_as(self, calendar: Calendar, day: Day) -> Bool {
+  @heading.fits_in(calendar, day) and @years.from <= calendar.year_of(day) <= @years.to
+}
+
+// In these centuries the Julian calendar is behind, so a year begins first in the Gregorian, and
+// ends last in the Julian.
+pub fn Years.first_day(self) -> Day { Calendar.gregorian.days_before_year(@from) + 1 }
+
+pub fn Years.last_day(self) -> Day { Calendar.julian.days_before_year(@to + 1) }
