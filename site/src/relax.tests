@@ -1,0 +1,51 @@
+import ./clues { Delay, Reply, Years }
+import ./helpers { gregorian, julian, legible, tuesday_letter }
+
+fn offered(clues: Clues) -> List<(Clue, Int)> {
+  remedies(clues).map(remedy => (remedy.clue, remedy.days.size))
+}
+
+fn remedy(clues: Clues, clue: Clue) -> Remedy {
+  remedy_for(clues, clue) else panic("it should be offered")
+}
+
+test "only the clues that would help are offered" {
+  // In 1713, Julian 9 February was a Monday. The 9th was a Tuesday only in June.
+  var clues = tuesday_letter()
+  clues.heading.year = legible("1713")
+  clues.heading.calendars = [:julian]
+  clues.heading.year_starts = [:january]
+  expect search(clues).days == []
+  expect offered(clues) == [
+    (:letter(:weekday), 1), (:letter(:day), 4), (:letter(:month), 1), (:letter(:year), 4),
+    (:letter(:year_start), 1),
+  ]
+  expect remedy(clues, :letter(:year_start)).days == [julian(9, :february, 1714)]
+}
+
+test "the range is stretched just as far as the nearest date on each side" {
+  clues = Clues { ..tuesday_letter(), years: Years { from: 1707, to: 1709 } }
+  expect remedy(clues, :first_year).clues.years == Years { from: 1706, to: 1709 }
+  expect remedy(clues, :last_year).clues.years == Years { from: 1707, to: 1712 }
+}
+
+test "the delay is too, and a reply can be set aside" {
+  // Gregorian 5 March came 25 days after the letter of 1712, and 13 after that of 1714.
+  heading = Heading { months: [:march], day: legible("5"), calendars: [:gregorian] }
+  clues = Clues {
+    ..tuesday_letter(),
+    years: Years { from: 1710, to: 1715 },
+    reply: Reply { heading, delay: Delay { least: 16, most: 20 } },
+  }
+
+  expect remedy(clues, :least_delay).clues.reply?.delay == Delay { least: 13, most: 20 }
+  expect remedy(clues, :most_delay).clues.reply?.delay == Delay { least: 16, most: 25 }
+  expect remedy(clues, :whole_reply).days
+    == [gregorian(9, :february, 1712), julian(9, :february, 1714)]
+  expect remedy(clues, :reply(:day)).clues.reply?.heading == Heading { ..heading, day: legible("") }
+}
+
+test "nothing is offered when two clues are wrong" {
+  heading = Heading { months: [:february], day: legible("30"), year: legible("1650") }
+  expect offered(Clues { heading, years: Years { from: 1700, to: 1729 } }) == []
+}
