@@ -24,13 +24,21 @@ pub fn Figures.read(typed: Str) -> Figures? {
   }
 
   // A zero in front, as in 09, adds nothing.
-  if places.size > 1 and places[0] == :one_of([0]) { _ = places.remove(0) }
+  while places.size > 1 and places[0] == :one_of([0]) { _ = places.remove(0) }
   Figures { places }
 }
 
 fn read_digits(bytes: [u8]) -> Figure? {
   if bytes.is_empty() or not bytes.all(byte => byte.is_digit()) { return none }
   Figure.one_of(bytes.map(byte => Int(byte) - '0'))
+}
+
+pub fn Figures.typed(self) -> Text { @places.map(figure => figure.typed()).join("") }
+
+fn Figure.typed(self) -> Text {
+  :one_of(digits) = self else return "?"
+  readings = digits.map(digit => "{digit}").join("")
+  if digits.size == 1 { readings } else { "[{readings}]" }
 }
 
 pub fn Figures.is_blank(self) -> Bool { @places.is_empty() }

@@ -1,0 +1,122 @@
+// The form just as it's filled in, mistakes and all, and how it's read as clues.
+import json { Json }
+import ./calendar { Calendar, Month, Weekday }
+import ./clues {
+  Clues, Delay, Heading, Reply, Wait, Year, Years, earliest_year, latest_year, longest_delay,
+}
+import ./figures { Figures }
+import ./year_start { YearStart }
+
+pub data HeadingEntry is Json {
+  weekdays: List<Weekday> = [],
+  months: List<Month> = [],
+  day: Text = "",
+  year: Text = "",
+  calendars: List<Calendar> = [],
+  year_starts: List<YearStart> = [],
+}
+
+// A reply that's switched off is kept, so that it can be switched on again.
+pub data Entry is Json {
+  letter: HeadingEntry = HeadingEntry {},
+  from: Text = "1700",
+  to: Text = "1750",
+  has_reply: Bool = false,
+  reply: HeadingEntry = HeadingEntry {},
+  least: Text = "0",
+  most: Text = "30",
+}
+
+pub data Mistake { advice: Text }
+
+pub fn Entry.clues(self) -> Clues {
+  Clues {
+    heading: @letter.heading(),
+    years: @years(),
+    reply: if @has_reply { Reply { heading: @reply.heading(), delay: @delay() } } else { none },
+  }
+}
+
+pub fn HeadingEntry.heading(self) -> Heading {
+  Heading {
+    weekdays: @weekdays,
+    months: @months,
+    day: @day_figures(),
+    year: @year_figures(),
+    calendars: @calendars,
+    year_starts: @year_starts,
+  }
+}
+
+pub fn HeadingEntry.day_figures(self) -> Figures {
+  figures_between(@day, 1, 31)
+    else fail Mistake { advice: "Give a day from 1 to 31, such as 9, 1? or 2[38]." }
+}
+
+pub fn HeadingEntry.year_figures(self) -> Figures {
+  if @year.has('/') {
+    fail Mistake { advice: "For a double year such as 1713/4, give 1714 and tick only 1 January." }
+  }
+
+  // The writer's year can be one more or one less than ours.
+  figures_between(@year, earliest_year - 1, latest_year + 1) else fail Mistake {
+    advice: "Give a year from {earliest_year} to {latest_year}, with a ? for each lost figure, such as ??14.",
+  }
+}
+
+// Returns none unless the figures could be some number from `least` to `most`.
+fn figures_between(typed: Str, least: Int, most: Int) -> Figures? {
+  figures = try Figures.read(typed)
+  for number in least..=most {
+    if figures.allow(number) { return figures }
+  }
+
+  none
+}
+
+pub fn Entry.years(self) -> Years {
+  (from, to) = (read_year(@from), read_year(@to))
+  if from > to { fail Mistake { advice: "The first year is after the last." } }
+  Years { from, to }
+}
+
+pub fn Entry.delay(self) -> Delay {
+  (least, most) = (read_wait(@least), read_wait(@most))
+  if least > most {
+    fail Mistake { advice: "The shortest delay is more than the longest." }
+  }
+
+  Delay { least, most }
+}
+
+fn read_year(typed: Str) -> Year {
+  if typed.trim().to_int() is some(number) and Year.of(number) is some(year) { return year }
+  fail Mistake { advice: "Give a first and a last year, from {earliest_year} to {latest_year}." }
+}
+
+fn read_wait(typed: Str) -> Wait {
+  if typed.trim().to_int() is some(number) and Wait.of(number) is some(wait) { return wait }
+  fail Mistake { advice: "Give both delays in whole days, from 0 to {longest_delay}." }
+}
+
+// Fills in the form so that it reads as these clues.
+pub fn Entry.fill(edit self, clues: Clues) {
+  @letter = entry_for(clues.heading)
+  (@from, @to) = ("{clues.years.from}", "{clues.years.to}")
+  @has_reply = clues.reply is not none
+  if clues.reply is some(reply) {
+    @reply = entry_for(reply.heading)
+    (@least, @most) = ("{reply.delay.least}", "{reply.delay.most}")
+  }
+}
+
+fn entry_for(heading: Heading) -> HeadingEntry {
+  HeadingEntry {
+    weekdays: heading.weekdays,
+    months: heading.months,
+    day: heading.day.typed(),
+    year: heading.year.typed(),
+    calendars: heading.calendars,
+    year_starts: heading.year_starts,
+  }
+}

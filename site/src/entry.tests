@@ -1,0 +1,48 @@
+import ./helpers { tuesday_letter }
+import ./relax { remedies }
+
+fn advice_on(entry: Entry) -> Text {
+  _ = entry.clues() catch mistake { return mistake.advice }
+  ""
+}
+
+test "a form reads as its clues" {
+  letter = HeadingEntry { weekdays: [:tuesday], months: [:february], day: " 09" }
+  expect Entry { letter, from: "1700 ", to: "1729" }.clues() == tuesday_letter()
+}
+
+test "a day or a year that can't be one is refused" {
+  day = each("0", "32", "4?", "???", "9th")
+  expect advice_on(Entry { letter: HeadingEntry { day } }).starts_with("Give a day")
+  year = each("14", "17?", "2102", "17?44", "MDCC")
+  expect advice_on(Entry { letter: HeadingEntry { year } }).starts_with("Give a year")
+}
+
+test "a range needs two years, in order" {
+  expect advice_on(Entry { from: "500", to: "2100" }) == ""
+  expect advice_on(Entry { from: "1750", to: "1750" }) == ""
+  expect advice_on(Entry { from: "1751", to: "1750" }) == "The first year is after the last."
+  expect advice_on(Entry { from: each("", "499", "17?0") }).starts_with("Give a first")
+}
+
+test "a mistake in the reply counts only while the reply is switched on" {
+  entry = Entry { least: "31", most: "30" }
+  expect advice_on(entry) == ""
+  expect advice_on(Entry { ..entry, has_reply: true })
+    == "The shortest delay is more than the longest."
+}
+
+test "a form that's filled from a remedy reads as that remedy" {
+  entry = Entry {
+    letter: HeadingEntry { weekdays: [:monday], months: [:may], day: "1[37]", year: "17??" },
+    has_reply: true,
+    reply: HeadingEntry { day: "?", calendars: [:julian], year_starts: [:easter] },
+    least: "3",
+  }
+
+  for remedy in remedies(entry.clues()) {
+    var filled = copy entry
+    filled.fill(remedy.clues)
+    expect filled.clues() == remedy.clues
+  }
+}
