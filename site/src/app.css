@@ -1,0 +1,19 @@
+.page { max-width: 92rem; margin-inline: auto; padding: 1.25rem clamp(0.6rem, 2vw, 2rem) 3rem }
+
+header {
+  display: flex;
+  flex-wrap: wrap;
+  align-items: center;
+  justify-content: space-between;
+  gap: 0.75rem 2rem;
+  margin-bottom: 1.25rem;
+}
+
+h1 { font-size: 2rem; font-weight: 600 }
+
+main { display: grid; grid-template-columns: 23rem minmax(0, 1fr); gap: 1.25rem; align-items: start }
+.findings { display: grid; grid-template-columns: minmax(0, 1fr); gap: 1.25rem; container-type: inline-size }
+
+@media (max-width: 56rem) {
+  main { grid-template-columns: minmax(0, 1fr) }
+}

@@ -1,0 +1,36 @@
+.clues { display: grid; grid-template-columns: minmax(0, 1fr); gap: 1.25rem }
+
+.pair { display: grid; grid-template-columns: repeat(2, minmax(0, 1fr)); gap: 0.3rem 0.6rem }
+.pair input { width: 100%; font: 1.15rem var(--serif); letter-spacing: 0.04em }
+.pair > small, .advice { grid-column: 1 / -1; font-size: 0.8rem }
+.pair > small { color: var(--muted-foreground) }
+
+fieldset { --across: 2; display: block; min-width: 0; margin: 0; padding: 0; border: 0 }
+fieldset.weekdays { --across: 7 }
+fieldset.months { --across: 6 }
+legend { margin-bottom: 0.35rem; padding: 0; font-size: inherit; font-weight: 500 }
+legend .muted { font-weight: 400 }
+
+.choices { display: grid; grid-template-columns: repeat(var(--across), minmax(0, 1fr)); gap: 4px }
+
+.choice {
+  position: relative;
+  display: block;
+  padding: 0.4rem 0.1rem;
+  border: 1px solid var(--rule);
+  border-radius: var(--radius);
+  line-height: 1.2;
+  text-align: center;
+}
+
+.choice small { display: block; color: inherit; font-size: 0.72rem; opacity: 0.8 }
+
+/* The real checkbox covers its tile unseen, so that it keeps its keys and its role. */
+.choice input { position: absolute; inset: 0; width: 100%; height: 100%; margin: 0; opacity: 0; cursor: pointer }
+.choice:hover { background: var(--highlight) }
+.choice:has(:checked) { border-color: var(--primary); background: var(--primary); color: var(--primary-foreground) }
+.choice:has(:focus-visible) { outline: 2px solid var(--ring); outline-offset: 1px }
+
+@media (forced-colors: active) {
+  .choice:has(:checked) { border: 3px solid Highlight }
+}

@@ -1,0 +1,120 @@
+// The form. A letter and its reply have the same fields.
+import ./calendar { Calendar, Month, Weekday }
+import ./entry { Entry, HeadingEntry, Mistake }
+import ./year_start { YearStart }
+
+pub view ClueForm(edit entry: Entry) {
+  <div class="clues">
+    <section id="letter" class="panel" aria-label="The letter">
+      <hgroup>
+        <h2>"The letter"</h2>
+        <p>"Tick all that are possible, or none if you can't tell."</p>
+      </hgroup>
+      <DateFields heading={edit @entry.letter}/>
+      <div class="pair">
+        <label>"From year" <input inputmode="numeric" value={edit @entry.from}/></label>
+        <label>"To year" <input inputmode="numeric" value={edit @entry.to}/></label>
+        <Advice text={advice_on(() => @entry.years())}/>
+      </div>
+      <CustomFields heading={edit @entry.letter}/>
+    </section>
+    <ReplyForm entry={edit @entry}/>
+  </div>
+}
+
+view ReplyForm(edit entry: Entry) {
+  <section id="reply" class="panel" aria-label="The reply">
+    <div class="row">
+      <h2>"The reply"</h2>
+      <label class="end">
+        <input type="checkbox" role="switch" checked={edit @entry.has_reply}/>
+        "There is one"
+      </label>
+    </div>
+    if @entry.has_reply {
+      <DateFields heading={edit @entry.reply}/>
+      <div class="pair">
+        <label>"Shortest delay" <input inputmode="numeric" value={edit @entry.least}/></label>
+        <label>"Longest delay" <input inputmode="numeric" value={edit @entry.most}/></label>
+        <small>"In days, from the writing of one to the writing of the other."</small>
+        <Advice text={advice_on(() => @entry.delay())}/>
+      </div>
+      <CustomFields heading={edit @entry.reply}/>
+    } else {
+      <p class="muted">"Even part of a reply's date can settle the matter."</p>
+    }
+  </section>
+}
+
+view DateFields(edit heading: HeadingEntry) {
+  <Choices legend="Weekday" class="weekdays" options={Weekday.all} ticked={edit @heading.weekdays}>
+    view label(weekday) { {weekday.label.first_bytes(3)} }
+  </Choices>
+  <Choices legend="Month" class="months" options={Month.all} ticked={edit @heading.months}>
+    view label(month) { {month.label.first_bytes(3)} }
+  </Choices>
+  <div class="pair">
+    <label>"Day" <FiguresField name="day" typed={edit @heading.day}/></label>
+    <label>"Year as written" <FiguresField name="year" typed={edit @heading.year}/></label>
+    <small>"Type ? for a smudged figure, or [17] for a 1 or a 7."</small>
+    <Advice text={advice_on(() => @heading.day_figures())}/>
+    <Advice text={advice_on(() => @heading.year_figures())}/>
+  </div>
+}
+
+view FiguresField(edit typed: Text, ...input) {
+  <input placeholder="illegible" autocomplete="off" value={edit @typed} .../>
+}
+
+view CustomFields(edit heading: HeadingEntry) {
+  <Choices legend="The writer's calendar" options={Calendar.all} ticked={edit @heading.calendars}>
+    view label(calendar) {
+      {calendar.label}
+      <small>
+        if calendar == :julian { " Old Style" } else { " New Style, from 1582" }
+      </small>
+    }
+  </Choices>
+  <Choices
+    legend="The writer's year began on"
+    options={YearStart.all}
+    ticked={edit @heading.year_starts}
+  >
+    view label(start) { {start.label} <small>" {start.custom}"</small> }
+  </Choices>
+}
+
+view Choices<T: Equal + Owned + Copy>(
+  legend: Str,
+  options: [T],
+  edit ticked: List<T>,
+  label: view(T),
+  ...fieldset,
+) {
+  fn toggle(toggled: T) {
+    @ticked = options.filter(option => @ticked.has(option) != (option == toggled))
+  }
+
+  <fieldset ...>
+    <legend>
+      {legend} if @ticked.is_empty() { <span class="muted">" · could be any"</span> }
+    </legend>
+    <div class="choices">
+      for i, option in options key i {
+        <label class="choice">
+          <input type="checkbox" checked={@ticked.has(option)} on.change={toggle(option)}/>
+          label(option)
+        </label>
+      }
+    </div>
+  </fieldset>
+}
+
+view Advice(text: Str) {
+  if not text.is_empty() { <p class="advice danger" role="alert">{text}</p> }
+}
+
+fn advice_on<T>(read_field: fn() -> T fails Mistake) -> Text {
+  _ = read_field() catch mistake { return mistake.advice }
+  ""
+}
