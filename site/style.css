@@ -21,6 +21,7 @@ body { background: var(--desk) }
 .in-gregorian { --ink: var(--gregorian) }
 
 .panel {
+  --background: var(--sheet);
   display: flex;
   flex-direction: column;
   gap: 0.9rem;
@@ -31,4 +32,4 @@ body { background: var(--desk) }
   background: var(--sheet);
 }
 
-.panel h2 { font-size: 1.35rem; font-weight: 600 }
+.panel h2 { font: 600 1.4rem / 1.25 var(--serif); letter-spacing: 0 }

@@ -1,9 +1,18 @@
 // What the search found.
+import ./calendar { Day }
 import ./clues { Clues }
+import ./date_list { DateList }
 import ./search { search }
+
+// This outlasts the view, which goes away whenever a clue is half typed.
+var picked: Day? = none
 
 pub view Findings(clues: Clues) {
   live found = search(clues)
+
+  // A picked date stays chosen for as long as it fits. Otherwise the first one is.
+  live position = if @picked is some(day) { @found.days.find(day) else 0 } else { 0 }
+  live chosen: Day? = @found.days.get(@position)
 
   <section class="panel">
     <hgroup id="verdict" role="status">
@@ -16,6 +25,11 @@ pub view Findings(clues: Clues) {
       </p>
     </hgroup>
   </section>
+  if @chosen is some(day) {
+    <div class="details">
+      <DateList clues={clues} days={@found.days} chosen={@position} on.choose={@picked = value}/>
+    </div>
+  }
 }
 
 fn verdict(count: Int) -> Text {

@@ -1,0 +1,44 @@
+import test_tabs { css, open_tab }
+
+with test_tabs
+
+test "each date is listed in our calendar, and as its writer would have put it" {
+  tab = open_tab("/")
+  tab.type("Year as written", "171?")
+  expect tab.texts(css("#dates tbody td")) == [
+    "Tue 9 Feb 1712", "9 Feb 1712 or 1711 Gregorian",
+    "Tue 20 Feb 1714", "9 Feb 1714 or 1713 Julian",
+    "Tue 9 Feb 1717", "9 Feb 1717 or 1716 Gregorian",
+    "Tue 20 Feb 1720", "9 Feb 1719 Julian",
+  ]
+}
+
+test "a day that fits in both calendars is listed once, with both readings" {
+  tab = open_tab("/")
+  tab.click("25 March England, Florence")
+  tab.type("Year as written", "1714")
+  tab.type("Day", "[12][67]")
+  expect tab.texts(css("#dates .row-link")) == ["Tue 27 Feb 1714"]
+  expect tab.texts(css("#dates td > div")) == ["16 Feb 1714 Julian", "27 Feb 1714 Gregorian"]
+}
+
+test "a picked date stays chosen until a clue rules it out" {
+  tab = open_tab("/")
+  tab.click("Tue 20 Feb 1714")
+  tab.type("Year as written", "171?")
+  expect tab.texts(css(".row-link[aria-current]")) == ["Tue 20 Feb 1714"]
+  tab.type("Year as written", "173?")
+  expect tab.texts(css(".row-link[aria-current]")) == ["Tue 20 Feb 1731"]
+}
+
+test "a long list comes in pages, and a short one never opens on an empty page" {
+  tab = open_tab("/")
+  tab.click("Tue")
+  tab.click("Julian Old Style")
+  tab.click("Next page")
+  expect tab.texts(css(".row-link[aria-current]")) == ["Fri 9 Feb 1725"]
+  tab.click("Next page")
+  expect tab.texts(css("#dates .row-link")) == ["Mon 9 Feb 1750"]
+  tab.type("To year", "1701")
+  expect tab.texts(css("#dates .row-link")) == ["Tue 9 Feb 1700", "Wed 9 Feb 1701"]
+}
