@@ -32,3 +32,26 @@ test "a mistake gets advice, and no dates are shown until it's mended" {
   tab.type("From year", "1700")
   expect tab.count(css(".advice")) == 0 and tab.texts(css(verdict)) == ["15 dates fit"]
 }
+
+test "a reply and a delay narrow the list, for as long as the reply is switched on" {
+  tab = open_tab("/")
+  tab.click("Add a reply")
+  tab.click("The letter was answered")
+  tab.click("Mon")
+  tab.click("Mar")
+  tab.type("Day", "5")
+  tab.click("Gregorian New Style, from 1582")
+  tab.type("Shortest delay", "7")
+  tab.type("Longest delay", "13")
+  expect tab.texts(css(verdict)) == ["5 dates fit"]
+  tab.type("Year as written", "171?")
+  expect tab.texts(css("#dates td")) == ["Tue 20 Feb 1714", "9 Feb 1714 or 1713 Julian", "13 days"]
+  expect tab.is_visible("Every day from 1700 to 1750 was tried. The reply rules out 14.")
+
+  tab.click("The letter was answered")
+  expect tab.texts(css(verdict)) == ["15 dates fit"]
+  tab.click("The letter was answered")
+  expect tab.texts(css(verdict)) == ["Only one date fits"]
+  tab.click("The letter")
+  expect tab.value("Day") == "9" and not tab.is_checked("Mon")
+}

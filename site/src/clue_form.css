@@ -1,4 +1,11 @@
-.clues { display: grid; grid-template-columns: minmax(0, 1fr); gap: 1.25rem }
+.clues { padding-top: 0.6rem }
+.sheet-name { font: 600 1.2rem var(--serif) }
+.fields { display: flex; flex-direction: column; gap: 0.9rem; margin: 0; padding: 0 }
+
+/* The form stays in view only where the window has room for all of it. */
+@media (min-width: 56.01rem) and (min-height: 53rem) {
+  .clues { position: sticky; top: 1rem }
+}
 
 .pair { display: grid; grid-template-columns: repeat(2, minmax(0, 1fr)); gap: 0.3rem 0.6rem }
 .pair input { width: 100%; font: 1.15rem var(--serif); letter-spacing: 0.04em }

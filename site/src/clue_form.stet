@@ -1,49 +1,67 @@
 // The form. A letter and its reply have the same fields.
+import widgets/tabs
 import ./calendar { Calendar, Month, Weekday }
 import ./entry { Entry, HeadingEntry, Mistake }
 import ./year_start { YearStart }
 
+type Sheet = letter | reply
+
 pub view ClueForm(edit entry: Entry) {
-  <div class="clues">
-    <section id="letter" class="panel" aria-label="The letter">
-      <hgroup>
-        <h2>"The letter"</h2>
-        <p>"Tick all that are possible, or none if you can't tell."</p>
-      </hgroup>
-      <DateFields heading={edit @entry.letter}/>
-      <div class="pair">
-        <label>"From year" <input inputmode="numeric" value={edit @entry.from}/></label>
-        <label>"To year" <input inputmode="numeric" value={edit @entry.to}/></label>
-        <Advice text={advice_on(() => @entry.years())}/>
-      </div>
-      <CustomFields heading={edit @entry.letter}/>
-    </section>
-    <ReplyForm entry={edit @entry}/>
-  </div>
+  var sheet = Sheet.letter
+
+  <section class="panel clues" aria-label="Clues">
+    <tabs.Tabs
+      id="sheets"
+      aria-label="Letters"
+      items={Sheet.all}
+      selected={@sheet}
+      on.select={@sheet = value}
+    >
+      view label(tab) {
+        <span class="sheet-name">
+          if tab == :letter or @entry.has_reply { "The {tab.name}" } else { "Add a reply" }
+        </span>
+      }
+    </tabs.Tabs>
+    <tabs.Panel id="sheets" class="fields">
+      match @sheet {
+        :letter => <LetterFields entry={edit @entry}/>
+        :reply => <ReplyFields entry={edit @entry}/>
+      }
+    </tabs.Panel>
+  </section>
 }
 
-view ReplyForm(edit entry: Entry) {
-  <section id="reply" class="panel" aria-label="The reply">
-    <div class="row">
-      <h2>"The reply"</h2>
-      <label class="end">
-        <input type="checkbox" role="switch" checked={edit @entry.has_reply}/>
-        "There is one"
-      </label>
+view LetterFields(edit entry: Entry) {
+  <p class="muted">"Tick all that are possible, or none if you can't tell."</p>
+  <DateFields heading={edit @entry.letter}/>
+  <div class="pair">
+    <label>"From year" <input inputmode="numeric" value={edit @entry.from}/></label>
+    <label>"To year" <input inputmode="numeric" value={edit @entry.to}/></label>
+    <Advice text={advice_on(() => @entry.years())}/>
+  </div>
+  <CustomFields heading={edit @entry.letter}/>
+}
+
+view ReplyFields(edit entry: Entry) {
+  <label>
+    <input type="checkbox" role="switch" checked={edit @entry.has_reply}/>
+    "The letter was answered"
+  </label>
+  if @entry.has_reply {
+    <DateFields heading={edit @entry.reply}/>
+    <div class="pair">
+      <label>"Shortest delay" <input inputmode="numeric" value={edit @entry.least}/></label>
+      <label>"Longest delay" <input inputmode="numeric" value={edit @entry.most}/></label>
+      <small>"In days from letter to reply: the post, and any wait."</small>
+      <Advice text={advice_on(() => @entry.delay())}/>
     </div>
-    if @entry.has_reply {
-      <DateFields heading={edit @entry.reply}/>
-      <div class="pair">
-        <label>"Shortest delay" <input inputmode="numeric" value={edit @entry.least}/></label>
-        <label>"Longest delay" <input inputmode="numeric" value={edit @entry.most}/></label>
-        <small>"In days, from the writing of one to the writing of the other."</small>
-        <Advice text={advice_on(() => @entry.delay())}/>
-      </div>
-      <CustomFields heading={edit @entry.reply}/>
-    } else {
-      <p class="muted">"Even part of a reply's date can settle the matter."</p>
-    }
-  </section>
+    <CustomFields heading={edit @entry.reply}/>
+  } else {
+    <p class="muted">
+      "Even part of a reply's date, with a guess at how long the post took, can settle the matter."
+    </p>
+  }
 }
 
 view DateFields(edit heading: HeadingEntry) {
