@@ -3,6 +3,7 @@ import ./calendar { Day }
 import ./clues { Clues }
 import ./date_list { DateList }
 import ./search { search }
+import ./working { Working }
 
 // This outlasts the view, which goes away whenever a clue is half typed.
 var picked: Day? = none
@@ -28,6 +29,7 @@ pub view Findings(clues: Clues) {
   if @chosen is some(day) {
     <div class="details">
       <DateList clues={clues} days={@found.days} chosen={@position} on.choose={@picked = value}/>
+      <Working clues={clues} day={day}/>
     </div>
   }
 }

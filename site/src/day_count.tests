@@ -1,0 +1,8 @@
+import ./helpers { julian }
+
+test "the gap was ten days at the reform, and grew after 29 February 1700" {
+  expect calendar_gap(julian(5, :october, 1582)) == 10
+  expect calendar_gap(julian(29, :february, 1700)) == 10
+  expect calendar_gap(julian(1, :march, 1700)) == 11
+  expect calendar_gap(julian(25, :october, 1917)) == 13
+}

@@ -1,0 +1,138 @@
+// The day counting behind one date, step by step.
+import ./calendar { Calendar, Day, Month, Weekday, first_gregorian_day, weekday_of }
+import ./clues { Clues, Reply }
+import ./day_count { Step, calendar_gap, day_count }
+import ./reading { Reading, WrittenYear, answers, letter_readings, readings }
+import ./wording { date_text, either }
+import ./year_start { YearStart }
+
+const replies_shown = 3
+
+pub view Working(clues: Clues, day: Day) {
+  <section id="working" class="panel">
+    <h2>"The day counting"</h2>
+    for reading in letter_readings(clues, day) key reading.calendar {
+      <div class="in-{reading.calendar.name}">
+        <h3>"{date_text(reading.date)}, {reading.calendar.label}"</h3>
+        <ol>
+          <YearStep reading={reading}/>
+          <CountStep reading={reading} day={day}/>
+          <WeekdayStep day={day}/>
+          <ConversionStep other={reading.calendar.other()} day={day}/>
+          if clues.reply is some(reply) {
+            <ReplyStep reply={reply} day={day} replies={answers(clues, day)}/>
+          }
+        </ol>
+      </div>
+    }
+  </section>
+}
+
+view YearStep(reading: Reading) {
+  <li class="year-step">
+    <h4>"Settle the year"</h4>
+    for year in reading.years { <p>{explain_year(reading, year)}</p> }
+  </li>
+}
+
+fn explain_year(reading: Reading, year: WrittenYear) -> Text {
+  starts = either(year.starts.map(start => start_text(start, reading)))
+  tense = if year.number < reading.date.year {
+    "still "
+  } else if year.number > reading.date.year {
+    "already "
+  } else {
+    ""
+  }
+
+  "If the year began on {starts}, it was {tense}{year.number}."
+}
+
+fn start_text(start: YearStart, reading: Reading) -> Text {
+  if start == :pisan { return "the 25 March before ours" }
+  if start != :easter { return start.label }
+  easter = reading.calendar.date_of(start.day_in(reading.calendar, reading.date.year))
+  "Easter Sunday ({date_text(easter)})"
+}
+
+view CountStep(reading: Reading, day: Day) {
+  <li>
+    <h4>"Count the days"</h4>
+    <dl class="sum">
+      for line in day_count(reading.calendar, day) {
+        <div>
+          <dt>{explain_step(line.step, reading)}</dt>
+          <dd>{line.days.with_commas().replace("-", "−")}</dd>
+        </div>
+      }
+      <div class="total"><dt>"Day number"</dt><dd>{day.with_commas()}</dd></div>
+    </dl>
+  </li>
+}
+
+fn explain_step(step: Step, reading: Reading) -> Text {
+  date = reading.date
+  has_leap_day = Int(date.month) > Int(Month.february) and reading.calendar.is_leap(date.year)
+  match step {
+    :before_year_one => "From 4713 BC, where astronomers start, to AD 1"
+    :whole_years => "{(date.year - 1).with_commas()} whole years of 365 days"
+    :leap_days => "A leap day in every fourth of them"
+    :skipped_leap_days => "But not in three century years of four"
+    :months if has_leap_day => "The months before {date.month.label}, with a leap day"
+    :months => "The months before {date.month.label}"
+    :days => "The days of {date.month.label}"
+  }
+}
+
+view WeekdayStep(day: Day) {
+  <li class="weekday-step">
+    <h4>"Find the weekday"</h4>
+    <p>
+      "That's {(day / 7).with_commas()} weeks with {day % 7} left over, so it was a {weekday_of(day).label}."
+    </p>
+    <div class="week" aria-hidden="true">
+      for weekday in Weekday.all {
+        <span class.found={weekday == weekday_of(day)}>
+          "{Int(weekday)} {weekday.label.first_bytes(3)}"
+        </span>
+      }
+    </div>
+  </li>
+}
+
+view ConversionStep(other: Calendar, day: Day) {
+  gap = calendar_gap(day).with_noun("day", "days")
+  way = if other == :julian { "behind" } else { "ahead" }
+  date = date_text(other.date_of(day))
+
+  <li class="conversion-step in-{other.name}">
+    <h4>"Change calendars"</h4>
+    <p>
+      if day < first_gregorian_day {
+        "There was no Gregorian calendar yet. Carried back, it's {gap} ahead, and calls this day "
+      } else {
+        "The {other.label} calendar was {gap} {way}, and called the same {weekday_of(day).label} "
+      }
+      <strong>{date}</strong>
+      "."
+    </p>
+  </li>
+}
+
+view ReplyStep(reply: Reply, day: Day, replies: [Day]) {
+  <li class="reply-step">
+    <h4>"Wait {reply.delay.least} to {reply.delay.most} days for the reply"</h4>
+    for later in replies[..min(replies.size, replies_shown)] {
+      names = readings(reply.heading, later).map(it => "{date_text(it.date)} ({it.calendar.label})")
+      <p>
+        "{weekday_of(later).label}, {either(names)} is day {later.with_commas()}, which is "
+        "{(later - day).with_noun("day", "days")} later."
+      </p>
+    }
+    if replies.size > replies_shown {
+      <p>
+        "The reply also fits {(replies.size - replies_shown).with_noun("later day", "later days")}."
+      </p>
+    }
+  </li>
+}

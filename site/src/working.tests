@@ -1,0 +1,51 @@
+import test_tabs { css, open_tab }
+
+with test_tabs
+
+test "a Julian date is counted out in full" {
+  tab = open_tab("/")
+  tab.click("Tue 20 Feb 1714")
+  expect tab.texts(css("#working h3")) == ["9 February 1714, Julian"]
+  expect tab.texts(css(".sum dd")) == ["1,721,423", "625,245", "428", "31", "9", "2,347,136"]
+  expect tab.is_visible("1,713 whole years of 365 days")
+  expect tab.texts(css("#working p")) == [
+    "If the year began on 1 January, it was 1714.",
+    "If the year began on 25 March, it was still 1713.",
+    "That's 335,305 weeks with 1 left over, so it was a Tuesday.",
+    "The Gregorian calendar was 11 days ahead, and called the same Tuesday 20 February 1714.",
+  ]
+  expect tab.texts(css(".week .found")) == ["1 Tue"]
+}
+
+test "a Gregorian date loses the century leap days" {
+  tab = open_tab("/")
+  expect tab.texts(css(".sum dd")) == ["1,721,425", "620,135", "424", "−12", "31", "9", "2,342,012"]
+  expect tab.texts(css(".conversion-step p"))
+    == ["The Julian calendar was 10 days behind, and called the same Tuesday 30 January 1700."]
+}
+
+test "a date before the reform says so, and an Easter year gives its Easter" {
+  tab = open_tab("/")
+  tab.type("From year", "1546")
+  tab.type("Year as written", "1545")
+  tab.click("Easter France")
+  expect tab.texts(css(".year-step p, .conversion-step p")) == [
+    "If the year began on 25 March or Easter Sunday (25 April 1546), it was still 1545.",
+    "There was no Gregorian calendar yet. Carried back, it's 10 days ahead, and calls this day 19 February 1546.",
+  ]
+}
+
+test "the first few days that the reply could have had are counted too" {
+  tab = open_tab("/")
+  tab.click("Add a reply")
+  tab.click("The letter was answered")
+  tab.click("Wed")
+  tab.click("Julian Old Style")
+  expect tab.texts(css(".reply-step p")) == [
+    "Wednesday, 31 January 1700 (Julian) is day 2,342,013, which is 1 day later.",
+    "Wednesday, 7 February 1700 (Julian) is day 2,342,020, which is 8 days later.",
+    "Wednesday, 14 February 1700 (Julian) is day 2,342,027, which is 15 days later.",
+    "The reply also fits 2 later days.",
+  ]
+  expect tab.texts(css("#dates td"))[2] == "1 day or more"
+}
