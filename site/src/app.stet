@@ -1,3 +1,4 @@
+import widgets/tooltips
 import ./clue_form { ClueForm }
 import ./clues { Clues }
 import ./entry { Entry, HeadingEntry }
@@ -37,5 +38,6 @@ view Page() {
         }
       </div>
     </main>
+    <tooltips.Tooltips/>
   </div>
 }

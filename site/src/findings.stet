@@ -3,6 +3,7 @@ import ./calendar { Day }
 import ./clues { Clues }
 import ./date_list { DateList }
 import ./search { search }
+import ./timeline { Timeline }
 import ./working { Working }
 
 // This outlasts the view, which goes away whenever a clue is half typed.
@@ -25,6 +26,9 @@ pub view Findings(clues: Clues) {
         }
       </p>
     </hgroup>
+    if @found.days.size + @found.ruled_out.size > 0 {
+      <Timeline clues={clues} found={@found} chosen={@chosen} on.choose={@picked = value}/>
+    }
   </section>
   if @chosen is some(day) {
     <div class="details">

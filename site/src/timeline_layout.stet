@@ -1,0 +1,63 @@
+// Where things go along the timeline. Places are percentages of its width.
+import ./calendar { Calendar, Date, Day, Month }
+import ./clues { Clues, Years }
+
+// Days that fall in the same slot share a mark, so there's never too much to draw.
+const slots = 250
+const most_ticks = 7
+
+pub data Mark { key slot: Int, at: F64, days: List<Day> }
+pub data Tick { key label: Text, at: F64 }
+
+pub fn place_of(years: Years, day: Int) -> F64 {
+  100.0 * F64(day - years.first_day()) / F64(years.last_day() - years.first_day())
+}
+
+// Marks those of `days` that the letter fits in this calendar.
+pub fn marks(clues: Clues, calendar: Calendar, days: [Day]) -> List<Mark> {
+  first = clues.years.first_day()
+  length = clues.years.last_day() - first + 1
+  var found = List<Mark>()
+  for day in days {
+    if not clues.reads_as(calendar, day) { continue }
+    slot = (day - first) * slots / length
+    if found.last()?.slot != slot {
+      found.push(Mark { slot, at: place_of(clues.years, day), days: [] })
+    }
+
+    found[found.size - 1].days.push(day)
+  }
+
+  found
+}
+
+// The least distance between two dates, which decides how large they can be drawn.
+pub fn elbow_room(row: [Mark]) -> F64 {
+  if row.any(mark => mark.days.size > 1) { return 0.0 }
+  var least = 100.0
+  for i in 1..row.size { least = min(least, row[i].at - row[i - 1].at) }
+  least
+}
+
+// The axis is in our calendar. It has round years, or quarters for a single year.
+pub fn ticks(years: Years) -> List<Tick> {
+  if years.from == years.to {
+    quarters = [Month.january, Month.april, Month.july, Month.october]
+    return quarters.map(
+      month => tick(years, years.from, month, "{month.label.first_bytes(3)} {years.from}")
+    )
+  }
+
+  span = years.to - years.from
+  step = [1, 2, 5, 10, 20, 50, 100, 200].first_where(it => span / it < most_ticks) else 250
+  var found = List<Tick>()
+  for year in years.from..=years.to {
+    if year % step == 0 { found.push(tick(years, year, :january, "{year}")) }
+  }
+
+  found
+}
+
+fn tick(years: Years, year: Int, month: Month, label: Str) -> Tick {
+  Tick { label, at: place_of(years, Calendar.gregorian.day_of(Date { year, month, day: 1 })) }
+}
