@@ -33,3 +33,4 @@ body { background: var(--desk) }
 }
 
 .panel h2 { font: 600 1.4rem / 1.25 var(--serif); letter-spacing: 0 }
+.panel p { margin-block: 0 }

@@ -1,3 +1,4 @@
+import widgets/toasts
 import widgets/tooltips
 import ./clue_form { ClueForm }
 import ./clues { Clues }
@@ -17,6 +18,19 @@ var entry = Entry {
 
 live clues: Clues? = some(@entry.clues()) catch _ { none }
 
+action replace_entry(next: Entry, notice: Text) {
+  restart if running
+
+  before = replace(edit @entry, next)
+  if await toasts.show_with_button(notice, "Undo") { @entry = before }
+}
+
+fn relax_to(looser: Clues) {
+  var next = copy @entry
+  next.fill(looser)
+  replace_entry(next, "One clue was relaxed.")
+}
+
 view Page() {
   <div class="page">
     <header>
@@ -26,10 +40,11 @@ view Page() {
       </hgroup>
     </header>
     <main>
-      <ClueForm entry={edit @entry}/>
-      <div class="findings">
+      // Undo is withdrawn at the next edit, which it would erase.
+      <ClueForm entry={edit @entry} on.input={replace_entry.stop()}/>
+      <div class="findings" tabindex="-1">
         if @clues is some(clues) {
-          <Findings clues={clues}/>
+          <Findings clues={clues} on.relax={relax_to(value)}/>
         } else {
           <section class="panel">
             <h2>"One of the clues is unfinished"</h2>
@@ -38,6 +53,7 @@ view Page() {
         }
       </div>
     </main>
+    <toasts.ToastList/>
     <tooltips.Tooltips/>
   </div>
 }

@@ -6,10 +6,10 @@ import ./year_start { YearStart }
 
 type Sheet = letter | reply
 
-pub view ClueForm(edit entry: Entry) {
+pub view ClueForm(edit entry: Entry, ...section) {
   var sheet = Sheet.letter
 
-  <section class="panel clues" aria-label="Clues">
+  <section class="panel clues" aria-label="Clues" ...>
     <tabs.Tabs
       id="sheets"
       aria-label="Letters"

@@ -2,6 +2,7 @@
 import ./calendar { Day }
 import ./clues { Clues }
 import ./date_list { DateList }
+import ./remedy_list { RemedyList }
 import ./search { search }
 import ./timeline { Timeline }
 import ./working { Working }
@@ -9,7 +10,7 @@ import ./working { Working }
 // This outlasts the view, which goes away whenever a clue is half typed.
 var picked: Day? = none
 
-pub view Findings(clues: Clues) {
+pub view Findings(clues: Clues, on.relax: Clues) {
   live found = search(clues)
 
   // A picked date stays chosen for as long as it fits. Otherwise the first one is.
@@ -35,6 +36,8 @@ pub view Findings(clues: Clues) {
       <DateList clues={clues} days={@found.days} chosen={@position} on.choose={@picked = value}/>
       <Working clues={clues} day={day}/>
     </div>
+  } else {
+    <RemedyList clues={clues} on.relax={on.relax(value)}/>
   }
 }
 
