@@ -46,7 +46,7 @@ test "a reply and a delay narrow the list, for as long as the reply is switched 
   expect tab.texts(css(verdict)) == ["5 dates fit"]
   tab.type("Year as written", "171?")
   expect tab.texts(css("#dates td")) == ["Tue 20 Feb 1714", "9 Feb 1714 or 1713 Julian", "13 days"]
-  expect tab.is_visible("Every day from 1700 to 1750 was tried. The reply rules out 14.")
+  expect tab.is_visible("The search covers every day from 1700 to 1750. The reply rules out 14.")
 
   tab.click("The letter was answered")
   expect tab.texts(css(verdict)) == ["15 dates fit"]
@@ -54,4 +54,28 @@ test "a reply and a delay narrow the list, for as long as the reply is switched 
   expect tab.texts(css(verdict)) == ["Only one date fits"]
   tab.click("The letter")
   expect tab.value("Day") == "9" and not tab.is_checked("Mon")
+}
+
+test "the widest range can be searched, with or without a date that fits" {
+  set_time_limit(120s)
+  tab = open_tab("/")
+  tab.type("Year as written", "")
+  tab.type("Day", "")
+  tab.click("Tue")
+  tab.type("To year", "2100")
+  tab.type("From year", "500")
+  expect tab.count(css(verdict)) == 1
+  tab.click("Feb")
+
+  // That's 1,601 Julian years, of which 401 are leap years.
+  expect tab.texts(css(verdict)) == ["584,766 dates fit"]
+  tab.click("Feb")
+  tab.click("Add a reply")
+  expect tab.count(css(verdict)) == 1
+  tab.click("The letter was answered")
+  expect tab.count(css(verdict)) == 1
+  tab.type("Day", "31")
+  expect tab.count(css(verdict)) == 1
+  tab.click("Jul")
+  expect tab.is_visible("Allow a delay as long as 139 days")
 }

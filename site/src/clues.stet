@@ -90,8 +90,12 @@ pub fn Clues.reads_as(self, calendar: Calendar, day: Day) -> Bool {
   @heading.fits_in(calendar, day) and @years.from <= calendar.year_of(day) <= @years.to
 }
 
+pub fn Years.first_in(self, calendar: Calendar) -> Day { calendar.days_before_year(@from) + 1 }
+
+pub fn Years.last_in(self, calendar: Calendar) -> Day { calendar.days_before_year(@to + 1) }
+
 // In these centuries the Julian calendar is behind, so a year begins first in the Gregorian, and
 // ends last in the Julian.
-pub fn Years.first_day(self) -> Day { Calendar.gregorian.days_before_year(@from) + 1 }
+pub fn Years.first_day(self) -> Day { @first_in(:gregorian) }
 
-pub fn Years.last_day(self) -> Day { Calendar.julian.days_before_year(@to + 1) }
+pub fn Years.last_day(self) -> Day { @last_in(:julian) }

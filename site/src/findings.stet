@@ -21,7 +21,7 @@ pub view Findings(clues: Clues, on.relax: Clues) {
     <hgroup id="verdict" role="status">
       <h2>{verdict(@found.days.size)}</h2>
       <p>
-        "Every day from {clues.years.from} to {clues.years.to} was tried."
+        "The search covers every day from {clues.years.from} to {clues.years.to}."
         if clues.reply is not none {
           " The reply rules out {@found.ruled_out.size.with_commas()}."
         }

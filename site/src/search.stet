@@ -1,6 +1,7 @@
-// Finds the days that fit the clues, by trying every one.
+// Finds the days that fit the clues.
 import ./calendar { Day }
 import ./clues { Clues, Delay, Reply, could_head, fits, fits_letter, is_answered }
+import ./scan { ascends, merge, scan }
 
 // `ruled_out` has the days that fit the letter, but not its reply.
 pub data Found { days: List<Day> = [], ruled_out: List<Day> = [] }
@@ -25,13 +26,6 @@ pub fn search(clues: Clues) -> Found {
   sift(days, replies, reply.delay)
 }
 
-// Earliest first, with no day twice.
-pub spec fn ascends(days: [Day]) -> Bool {
-  every later in 0..days.size {
-    every earlier in 0..later { days[earlier] < days[later] }
-  }
-}
-
 fn letter_days(clues: Clues) -> List<Day> {
   claim every day: Day {
     result.has(day) == fits_letter(clues.heading, clues.years, day)
@@ -39,12 +33,10 @@ fn letter_days(clues: Clues) -> List<Day> {
 
   claim ascends(result)
 
-  var days = List<Day>()
-  for day in clues.years.first_day()..=clues.years.last_day() {
-    if clues.reads_as(:julian, day) or clues.reads_as(:gregorian, day) { days.push(day) }
-  }
-
-  days
+  (heading, years) = (clues.heading, clues.years)
+  julian = scan(heading, :julian, years.first_in(:julian), years.last_in(:julian))
+  gregorian = scan(heading, :gregorian, years.first_in(:gregorian), years.last_in(:gregorian))
+  merge(julian, gregorian)
 }
 
 // The days from `first` to `last` on which the reply could have been written.
@@ -55,14 +47,7 @@ pub fn reply_days(reply: Reply, first: Day, last: Day) -> List<Day> {
 
   claim ascends(result)
 
-  var days = List<Day>()
-  for day in first..=last {
-    if reply.heading.fits_in(:julian, day) or reply.heading.fits_in(:gregorian, day) {
-      days.push(day)
-    }
-  }
-
-  days
+  merge(scan(reply.heading, :julian, first, last), scan(reply.heading, :gregorian, first, last))
 }
 
 fn sift(days: [Day], replies: [Day], delay: Delay) -> Found {
