@@ -2,6 +2,7 @@
 import ./calendar { Day }
 import ./clues { Clues }
 import ./date_list { DateList }
+import ./papers { Papers }
 import ./remedy_list { RemedyList }
 import ./search { search }
 import ./timeline { Timeline }
@@ -17,6 +18,7 @@ pub view Findings(clues: Clues, on.relax: Clues) {
   live position = if @picked is some(day) { @found.days.find(day) else 0 } else { 0 }
   live chosen: Day? = @found.days.get(@position)
 
+  <Papers clues={clues} chosen={@chosen}/>
   <section class="panel">
     <hgroup id="verdict" role="status">
       <h2>{verdict(@found.days.size)}</h2>

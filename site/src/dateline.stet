@@ -1,0 +1,32 @@
+// A heading as it looks on the paper, with its smudges filled in from one reading.
+import ./calendar { Day, weekday_of }
+import ./clues { Heading }
+import ./figures { Figures }
+import ./reading { Reading }
+
+// A smudge holds what's thought to be under it.
+pub type Stroke = clear(Text) | smudge(Text)
+pub data Guess { day: Day, reading: Reading }
+
+// Gives the weekday, the month, the day and the year, each as a list of strokes.
+pub fn dateline(heading: Heading, guess: Guess?) -> List<List<Stroke>> {
+  weekday = word(heading.weekdays.map(it => it.label), guess.map(it => weekday_of(it.day).label))
+  month = word(heading.months.map(it => it.label), guess.map(it => it.reading.date.month.label))
+  day = number(heading.day, guess.map(it => it.reading.date.day))
+  year = number(heading.year, guess.map(it => it.reading.years[0].number))
+  [[weekday, :clear(",")], [month], day + [Stroke.clear(",")], year]
+}
+
+fn word(possible: [Str], guess: Str?) -> Stroke {
+  if possible is [only] { :clear(only) } else { :smudge(guess else "???") }
+}
+
+fn number(figures: Figures, guess: Int?) -> List<Stroke> {
+  guessed = if guess is some(value) { "{value}" } else { "?".repeat(max(figures.places.size, 2)) }
+  if figures.is_blank() { return [:smudge(guessed)] }
+
+  List.filled_by(figures.places.size, i => match figures.places[i] {
+    :one_of([digit]) => Stroke.clear("{digit}")
+    else => Stroke.smudge("{Char(guessed[i])}")
+  })
+}

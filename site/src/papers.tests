@@ -1,0 +1,30 @@
+import test_tabs { css, open_tab }
+
+with test_tabs
+
+test "the smudges are filled in with what the writer would have put" {
+  tab = open_tab("/")
+  tab.click("Tue 20 Feb 1714")
+  expect tab.texts(css(".dateline")) == ["Tuesday, February 9, 1714 or 1713"]
+  tab.click("1 January as today")
+  tab.click("Thu")
+  expect tab.texts(css(".dateline")) == ["Tuesday, February 9, 1713"]
+  expect tab.texts(css(".smudge")) == ["Tuesday", "1", "3"]
+}
+
+test "they stay unread when nothing fits" {
+  tab = open_tab("/")
+  tab.click("Tue")
+  tab.type("Day", "3?")
+  expect tab.texts(css(".dateline")) == ["???, February 3?, 17??"]
+}
+
+test "the reply is read as the first day that it could have had" {
+  tab = open_tab("/")
+  tab.click("Add a reply")
+  tab.click("The letter was answered")
+  tab.click("Julian Old Style")
+  tab.click("25 March England, Florence")
+  tab.type("Day", "2?")
+  expect tab.texts(css(".dateline")) == ["Tuesday, February 9, 1700", "Tuesday, February 20, 1699"]
+}
