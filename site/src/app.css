@@ -13,6 +13,8 @@ h1 { font-size: 2rem; font-weight: 600 }
 
 main { display: grid; grid-template-columns: 23rem minmax(0, 1fr); gap: 1.25rem; align-items: start }
 .findings { display: grid; grid-template-columns: minmax(0, 1fr); gap: 1.25rem; container-type: inline-size }
+.example { margin: 0 0 -0.5rem; color: var(--muted-foreground) }
+.example strong { color: var(--foreground) }
 
 @media (max-width: 56rem) {
   main { grid-template-columns: minmax(0, 1fr) }

@@ -1,27 +1,25 @@
+import icons { Icon }
+import widgets/menus
 import widgets/toasts
 import widgets/tooltips
 import ./clue_form { ClueForm }
 import ./clues { Clues }
-import ./entry { Entry, HeadingEntry }
+import ./entry { Entry }
+import ./examples { examples, opening_entry }
 import ./findings { Findings }
 
-var entry = Entry {
-  letter: HeadingEntry {
-    weekdays: [:tuesday],
-    months: [:february],
-    day: "9",
-    year: "17??",
-    calendars: [:julian, :gregorian],
-    year_starts: [:january, :lady_day],
-  },
-}
+var entry = opening_entry
 
 live clues: Clues? = some(@entry.clues()) catch _ { none }
 
-action replace_entry(next: Entry, notice: Text) {
+// A second press changes nothing, and so leaves the first one's Undo in place.
+fn replace_entry(next: Entry, notice: Str) {
+  if next != @entry { offer_undo(replace(edit @entry, next), notice) }
+}
+
+action offer_undo(before: Entry, notice: Text) {
   restart if running
 
-  before = replace(edit @entry, next)
   if await toasts.show_with_button(notice, "Undo") { @entry = before }
 }
 
@@ -38,11 +36,15 @@ view Page() {
         <h1>"Dating an Old Letter"</h1>
         <p>"Enter what you can read, and see every day on which it could have been written."</p>
       </hgroup>
+      <Toolbar/>
     </header>
     <main>
       // Undo is withdrawn at the next edit, which it would erase.
-      <ClueForm entry={edit @entry} on.input={replace_entry.stop()}/>
+      <ClueForm entry={edit @entry} on.input={offer_undo.stop()}/>
       <div class="findings" tabindex="-1">
+        for example in examples if example.entry == @entry {
+          <p class="example"><strong>"{example.title}. "</strong> {example.note}</p>
+        }
         if @clues is some(clues) {
           <Findings clues={clues} on.relax={relax_to(value)}/>
         } else {
@@ -55,5 +57,21 @@ view Page() {
     </main>
     <toasts.ToastList/>
     <tooltips.Tooltips/>
+  </div>
+}
+
+view Toolbar() {
+  <div class="row">
+    <menus.Menu>
+      view label() { <Icon name={icons.scroll_text}/>"Examples" }
+      for example in examples {
+        <menus.MenuItem on.click={replace_entry(example.entry, "The example replaced the clues.")}>
+          {example.title}
+        </menus.MenuItem>
+      }
+    </menus.Menu>
+    <button on.click={replace_entry(Entry {}, "The clues were cleared.")}>
+      <Icon name={icons.feather}/>"New letter"
+    </button>
   </div>
 }

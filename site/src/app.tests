@@ -79,3 +79,16 @@ test "the widest range can be searched, with or without a date that fits" {
   tab.click("Jul")
   expect tab.is_visible("Allow a delay as long as 139 days")
 }
+
+test "New letter can be undone, even if it's pressed twice" {
+  tab = open_tab("/")
+  tab.type("Day", "1[")
+  tab.click("New letter")
+  tab.click("New letter")
+  expect tab.value("Day") == "" and not tab.is_checked("Tue")
+
+  // That's from Gregorian 1 January 1700 to Julian 31 December 1750.
+  expect tab.texts(css(verdict)) == ["18,638 dates fit"]
+  tab.click("Undo")
+  expect tab.value("Day") == "1[" and tab.is_checked("Tue")
+}

@@ -1,0 +1,26 @@
+import test_tabs { css, open_tab }
+
+with test_tabs
+
+fn dates_of(title: Str) -> List<Text> {
+  tab = open_tab("/")
+  tab.click("Examples")
+  tab.click(title)
+  expect tab.texts(css(".example strong")) == ["{title}."]
+  tab.texts(css(".row-link"))
+}
+
+test "each example comes out as its note says" {
+  expect dates_of("The reply settles it") == ["Tue 20 Feb 1714"]
+  expect dates_of("Answered before it was written") == ["Tue 9 Feb 1712"]
+  expect dates_of("Washington's birthday") == ["Fri 22 Feb 1732"]
+  expect dates_of("The date that came twice") == ["Mon 24 Apr 1499", "Wed 25 Apr 1500"]
+  expect dates_of("A letter that can't be right") == []
+}
+
+test "a note goes once the clues aren't the example's" {
+  tab = open_tab("/")
+  expect tab.count(css(".example")) == 1
+  tab.click("Wed")
+  expect tab.count(css(".example")) == 0
+}
