@@ -7,10 +7,25 @@ import ./clues { Clues }
 import ./entry { Entry }
 import ./examples { examples, opening_entry }
 import ./findings { Findings }
+import ./sharing
 
-var entry = opening_entry
+var entry = sharing.linked_entry() else opening_entry
 
 live clues: Clues? = some(@entry.clues()) catch _ { none }
+
+task follow_entry {
+  restart on @entry
+
+  if sharing.is_link_damaged() {
+    toasts.show(
+      "That link's clues couldn't be read, so this is an example.",
+      kind: :error,
+      duration: 0s,
+    )
+  }
+
+  if @entry == opening_entry { sharing.clear_address() } else { sharing.keep_in_address(@entry) }
+}
 
 // A second press changes nothing, and so leaves the first one's Undo in place.
 fn replace_entry(next: Entry, notice: Str) {
@@ -73,5 +88,6 @@ view Toolbar() {
     <button on.click={replace_entry(Entry {}, "The clues were cleared.")}>
       <Icon name={icons.feather}/>"New letter"
     </button>
+    <button on.click={sharing.copy_link()}><Icon name={icons.link}/>"Copy link"</button>
   </div>
 }
