@@ -25,3 +25,17 @@ li::before {
 .week { display: flex; gap: 3px; margin-top: 0.4rem; color: var(--muted-foreground); font-size: 0.72rem }
 .week span { flex: 1; padding-block: 0.2rem; border: 1px solid var(--rule); border-radius: 4px; text-align: center }
 .week .found { border-color: var(--ink); background: var(--ink); color: var(--sheet); font-weight: 600 }
+
+.citation {
+  display: flex;
+  align-items: center;
+  justify-content: space-between;
+  gap: 0.5rem;
+  margin-top: 1.1rem;
+  padding: 0.5rem 0.5rem 0.7rem 0.9rem;
+  border-radius: var(--radius);
+  background: var(--highlight);
+}
+
+.citation h4 { margin: 0 }
+cite { font: 1.05rem / 1.3 var(--serif) }

@@ -1,8 +1,11 @@
 // The day counting behind one date, step by step.
+import icons { Icon }
 import ./calendar { Calendar, Day, Month, Weekday, first_gregorian_day, weekday_of }
+import ./citation { citation }
 import ./clues { Clues, Reply }
 import ./day_count { Step, calendar_gap, day_count }
 import ./reading { Reading, WrittenYear, answers, letter_readings, readings }
+import ./sharing
 import ./wording { date_text, either }
 import ./year_start { YearStart }
 
@@ -23,6 +26,7 @@ pub view Working(clues: Clues, day: Day) {
             <ReplyStep reply={reply} day={day} replies={answers(clues, day)}/>
           }
         </ol>
+        <Citation text={citation(reading, day)}/>
       </div>
     }
   </section>
@@ -135,4 +139,18 @@ view ReplyStep(reply: Reply, day: Day, replies: [Day]) {
       </p>
     }
   </li>
+}
+
+view Citation(text: Str) {
+  <div class="citation">
+    <div><h4>"For the catalog"</h4><cite>{text}</cite></div>
+    <button
+      class="ghost icon"
+      aria-label="Copy the date"
+      data-tip="Copy the date"
+      on.click={sharing.copy_text(text, "The date was copied.")}
+    >
+      <Icon name={icons.clipboard_copy}/>
+    </button>
+  </div>
 }

@@ -49,3 +49,10 @@ test "the first few days that the reply could have had are counted too" {
   ]
   expect tab.texts(css("#dates td"))[2] == "1 day or more"
 }
+
+test "the chosen date can be copied for a catalog" {
+  tab = open_tab("/")
+  tab.click("Tue 20 Feb 1714")
+  tab.click("Copy the date")
+  expect tab.copied() == "Tuesday, 9 February 1713/14 O.S. (20 February 1714 N.S.)"
+}
