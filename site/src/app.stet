@@ -2,7 +2,7 @@ import icons { Icon }
 import widgets/menus
 import widgets/toasts
 import widgets/tooltips
-import ./clue_form { ClueForm }
+import ./clue_form { ClueForm, Sheet, Unfinished }
 import ./clues { Clues }
 import ./entry { Entry }
 import ./examples { examples, opening_entry }
@@ -10,6 +10,7 @@ import ./findings { Findings }
 import ./sharing
 
 var entry = sharing.linked_entry() else opening_entry
+var sheet = Sheet.letter
 
 live clues: Clues? = some(@entry.clues()) catch _ { none }
 
@@ -38,6 +39,11 @@ action offer_undo(before: Entry, notice: Text) {
   if await toasts.show_with_button(notice, "Undo") { @entry = before }
 }
 
+fn open_letter(next: Entry, notice: Str) {
+  @sheet = :letter
+  replace_entry(next, notice)
+}
+
 fn relax_to(looser: Clues) {
   var next = copy @entry
   next.fill(looser)
@@ -55,7 +61,7 @@ view Page() {
     </header>
     <main>
       // Undo is withdrawn at the next edit, which it would erase.
-      <ClueForm entry={edit @entry} on.input={offer_undo.stop()}/>
+      <ClueForm entry={edit @entry} sheet={edit @sheet} on.input={offer_undo.stop()}/>
       <div class="findings" tabindex="-1">
         for example in examples if example.entry == @entry {
           <p class="example"><strong>"{example.title}. "</strong> {example.note}</p>
@@ -63,10 +69,7 @@ view Page() {
         if @clues is some(clues) {
           <Findings clues={clues} on.relax={relax_to(value)}/>
         } else {
-          <section class="panel">
-            <h2>"One of the clues is unfinished"</h2>
-            <p class="muted">"The dates will be back once you've mended what's marked in red."</p>
-          </section>
+          <Unfinished entry={@entry}/>
         }
       </div>
     </main>
@@ -80,12 +83,12 @@ view Toolbar() {
     <menus.Menu>
       view label() { <Icon name={icons.scroll_text}/>"Examples" }
       for example in examples {
-        <menus.MenuItem on.click={replace_entry(example.entry, "The example replaced the clues.")}>
+        <menus.MenuItem on.click={open_letter(example.entry, "The example replaced the clues.")}>
           {example.title}
         </menus.MenuItem>
       }
     </menus.Menu>
-    <button on.click={replace_entry(Entry {}, "The clues were cleared.")}>
+    <button on.click={open_letter(Entry {}, "The clues were cleared.")}>
       <Icon name={icons.feather}/>"New letter"
     </button>
     <button on.click={sharing.copy_link()}><Icon name={icons.link}/>"Copy link"</button>

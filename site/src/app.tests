@@ -92,3 +92,21 @@ test "New letter can be undone, even if it's pressed twice" {
   tab.click("Undo")
   expect tab.value("Day") == "1[" and tab.is_checked("Tue")
 }
+
+test "a mistake behind the other tab is pointed out, and a new letter opens on its own tab" {
+  tab = open_tab("/")
+  tab.click("Add a reply")
+  tab.click("The letter was answered")
+  tab.type("Longest delay", "")
+  tab.click("The letter")
+  expect tab.texts(css("#unfinished > *"))
+    == ["The reply has an unfinished clue", "Give both delays in whole days, from 0 to 1500."]
+  tab.type("Year as written", "1713/4")
+  tab.click("The reply")
+  expect tab.texts(css("#unfinished > *")) == [
+    "The letter has an unfinished clue",
+    "For a double year such as 1713/4, give 1714 and tick only 1 January.",
+  ]
+  tab.click("New letter")
+  expect tab.value("From year") == "1700" and tab.is_visible("Add a reply")
+}

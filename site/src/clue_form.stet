@@ -4,11 +4,9 @@ import ./calendar { Calendar, Month, Weekday }
 import ./entry { Entry, HeadingEntry, Mistake }
 import ./year_start { YearStart }
 
-type Sheet = letter | reply
+pub type Sheet = letter | reply
 
-pub view ClueForm(edit entry: Entry, ...section) {
-  var sheet = Sheet.letter
-
+pub view ClueForm(edit entry: Entry, edit sheet: Sheet, ...section) {
   <section class="panel clues" aria-label="Clues" ...>
     <tabs.Tabs
       id="sheets"
@@ -29,6 +27,17 @@ pub view ClueForm(edit entry: Entry, ...section) {
         :reply => <ReplyFields entry={edit @entry}/>
       }
     </tabs.Panel>
+  </section>
+}
+
+// This stands in for the dates, and names the sheet, since the mistake may be behind the other tab.
+pub view Unfinished(entry: Entry) {
+  in_letter = advice_on(() => Entry { ..entry, has_reply: false }.clues())
+  sheet = if in_letter.is_empty() { Sheet.reply } else { Sheet.letter }
+
+  <section id="unfinished" class="panel">
+    <h2>"The {sheet.name} has an unfinished clue"</h2>
+    <p class="muted">{advice_on(() => entry.clues())}</p>
   </section>
 }
 
