@@ -10,11 +10,13 @@
   --sheet: light-dark(#fffdf8, #221e1a);
   --rule: light-dark(#ddd3c1, #413930);
   --highlight: light-dark(#f6ead0, #3b3020);
+  --accent: var(--highlight);
+  --secondary: light-dark(#e8dfcd, #352e27);
   --julian: light-dark(#a3301f, #f0937f);
   --gregorian: light-dark(#1f5a8a, #8dbde6);
 }
 
-body { background: var(--desk) }
+html, body { background: var(--desk) }
 
 /* Each calendar keeps its color wherever it appears. */
 .in-julian { --ink: var(--julian) }

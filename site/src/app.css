@@ -17,5 +17,7 @@ main { display: grid; grid-template-columns: 23rem minmax(0, 1fr); gap: 1.25rem;
 .example strong { color: var(--foreground) }
 
 @media (max-width: 56rem) {
-  main { grid-template-columns: minmax(0, 1fr) }
+  /* The findings join the form in one column, so that the letter's picture can come first. */
+  main { display: flex; flex-direction: column; align-items: stretch; container-type: inline-size }
+  .findings { display: contents; container-type: normal }
 }

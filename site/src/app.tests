@@ -110,3 +110,15 @@ test "a mistake behind the other tab is pointed out, and a new letter opens on i
   tab.click("New letter")
   expect tab.value("From year") == "1700" and tab.is_visible("Add a reply")
 }
+
+test "the page fits a phone, where a button leads down to the dates" {
+  tab = open_tab("/")
+  tab.resize(360, 700)
+  tab.click("15 dates fit ↓")
+  expect 0.0 <= tab.bounding_box(css(".timeline")).y < 550.0
+  expect tab.bounding_box(css(".timeline")).width > 260.0
+  tab.click("Examples")
+  tab.click("The reply settles it")
+  expect not tab.overflows_horizontally(css("html"))
+  expect tab.bounding_box(css("#dates table")).width < tab.bounding_box(css("#dates")).width
+}

@@ -41,3 +41,8 @@ legend .muted { font-weight: 400 }
 @media (forced-colors: active) {
   .choice:has(:checked) { border: 3px solid Highlight }
 }
+
+/* It takes the place of the letter's picture, so that the form below hardly moves. */
+@media (max-width: 56rem) {
+  #unfinished { order: -1; gap: 0.4rem }
+}

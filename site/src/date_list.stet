@@ -6,6 +6,8 @@ import ./clues { Clues }
 import ./reading { answers, letter_readings }
 import ./wording { either, short_date_text }
 
+const smallest_page = 10
+
 data Candidate { day: Day }
 pub Candidate is fields.Fields
 
@@ -51,14 +53,14 @@ pub view DateList(clues: Clues, days: [Day], chosen: Int, on.choose: Day) {
         }
       }
     </data_table.Table>
-    <data_table.Footer table={@table}/>
+    if days.size > smallest_page { <data_table.Footer table={@table}/> }
   </section>
 }
 
 view Written(clues: Clues, day: Day) {
   for reading in letter_readings(clues, day) key reading.calendar {
     years = either(reading.years.map(year => "{year.number}"))
-    <div class="in-{reading.calendar.name}">
+    <div class="written in-{reading.calendar.name}">
       "{reading.date.day} {reading.date.month.label.first_bytes(3)} {years} "
       <span class="calendar">{reading.calendar.label}</span>
     </div>
@@ -68,9 +70,9 @@ view Written(clues: Clues, day: Day) {
 fn columns_for(clues: Clues) -> List<data_table.Column> {
   var columns: List<data_table.Column> = [
     column("real", "In our calendar"),
-    column("written", "As the writer put it"),
+    column("written", "As written"),
   ]
-  if clues.reply is not none { columns.push(column("reply", "Reply after")) }
+  if clues.reply is not none { columns.push(column("reply", "Delay")) }
   columns
 }
 

@@ -1,6 +1,6 @@
 // What the search found.
 import ./calendar { Day }
-import ./clues { Clues }
+import ./clues { Clues, Years }
 import ./date_list { DateList }
 import ./papers { Papers }
 import ./remedy_list { RemedyList }
@@ -19,11 +19,14 @@ pub view Findings(clues: Clues, on.relax: Clues) {
   live chosen: Day? = @found.days.get(@position)
 
   <Papers clues={clues} chosen={@chosen}/>
+  <button class="primary jump" on.click={Window.focus("verdict")}>
+    "{verdict(@found.days.size)} ↓"
+  </button>
   <section class="panel">
-    <hgroup id="verdict" role="status">
+    <hgroup id="verdict" role="status" tabindex="-1">
       <h2>{verdict(@found.days.size)}</h2>
       <p>
-        "The search covers every day from {clues.years.from} to {clues.years.to}."
+        "The search covers every day {span_text(clues.years)}."
         if clues.reply is not none {
           " The reply rules out {@found.ruled_out.size.with_commas()}."
         }
@@ -49,4 +52,8 @@ fn verdict(count: Int) -> Text {
     1 => "Only one date fits"
     else => "{count.with_commas()} dates fit"
   }
+}
+
+fn span_text(years: Years) -> Text {
+  if years.from == years.to { "of {years.from}" } else { "from {years.from} to {years.to}" }
 }

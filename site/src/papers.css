@@ -6,7 +6,7 @@ figure {
   margin: 0;
   padding: 0.8rem 1.4rem 0.4rem;
   background:
-    linear-gradient(90deg, #0000 31%, #6b44230f 33.3%, #ffffff1c 33.4%, #0000 36% 64%, #6b44230f 66.6%, #ffffff1c 66.7%, #0000 69%),
+    linear-gradient(90deg, #0000 31%, #6b44230f 33.3%, #ffffff10 33.4%, #0000 36% 64%, #6b44230f 66.6%, #ffffff10 66.7%, #0000 69%),
     repeating-linear-gradient(#0000 0 3px, #6b442308 3px 4px),
     radial-gradient(ellipse at 50% 40%, #0000 50%, #a9742f30),
     light-dark(#f7ebcd, #3d3323);
@@ -49,4 +49,8 @@ figcaption { margin: 0; color: inherit; font: 0.75rem var(--font-sans); opacity:
   font-style: italic;
   line-height: 1.35;
   mask-image: linear-gradient(#0009, #0000);
+}
+
+@media (max-width: 56rem) {
+  .papers { order: -1 }
 }

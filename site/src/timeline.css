@@ -9,8 +9,9 @@
 
 .seal {
   width: 1.15rem;
-  height: 1.15rem;
-  min-width: 0;
+  height: auto;
+  aspect-ratio: 1;
+  min-width: 0.4rem;
   min-height: 0;
   padding: 0;
   border-radius: 50%;
@@ -19,7 +20,7 @@
   transition: box-shadow 0.15s;
 }
 
-.crowded .seal { width: max(2px, 0.3%); height: 1.5rem; border-radius: 1px; background: var(--ink) }
+.crowded .seal { width: 0; min-width: max(2px, 0.3%); height: 1.5rem; border-radius: 1px; background: var(--ink) }
 .seal:hover, .seal[aria-current] { z-index: 1; box-shadow: 0 0 0 2px var(--sheet), 0 0 0 4px var(--ink) }
 
 .label { position: absolute; bottom: calc(100% + 0.3rem); left: 50%; translate: -50%; font-size: 0.75rem; line-height: 1; white-space: nowrap }

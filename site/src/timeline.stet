@@ -52,6 +52,7 @@ view Lane(clues: Clues, calendar: Calendar, found: Found, chosen: Day?, on.choos
       <button
         class="plain seal"
         style.left="{mark.at}%"
+        style.max-width="{@room}%"
         tabindex={if @room < room_for_a_seal { -1 } else { 0 }}
         aria-label={describe(mark, calendar)}
         aria-current={if chosen is some(day) and mark.days.has(day) { "true" }}

@@ -54,3 +54,12 @@ test "dates that are close together share a mark, which steps through them" {
     expect tab.texts(css("#working h3")) == ["{expected} February 1701, Julian"]
   }
 }
+
+test "a single year is marked in quarters, and its dates by their days" {
+  tab = open_tab("/")
+  tab.click("Apr")
+  tab.type("To year", "1700")
+  expect tab.texts(css(".tick")) == ["Jan 1700", "Apr 1700", "Jul 1700", "Oct 1700"]
+  expect tab.texts(css(".seal")) == ["9 Apr", "9 Feb"]
+  expect tab.is_visible("The search covers every day of 1700.")
+}

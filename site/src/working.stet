@@ -69,7 +69,7 @@ view CountStep(reading: Reading, day: Day) {
           <dd>{line.days.with_commas().replace("-", "−")}</dd>
         </div>
       }
-      <div class="total"><dt>"Day number"</dt><dd>{day.with_commas()}</dd></div>
+      <div class="total"><dt>"Astronomers' day number"</dt><dd>{day.with_commas()}</dd></div>
     </dl>
   </li>
 }
@@ -78,7 +78,7 @@ fn explain_step(step: Step, reading: Reading) -> Text {
   date = reading.date
   has_leap_day = Int(date.month) > Int(Month.february) and reading.calendar.is_leap(date.year)
   match step {
-    :before_year_one => "From 4713 BC, where astronomers start, to AD 1"
+    :before_year_one => "From day 0, in 4713 BC, to AD 1"
     :whole_years => "{(date.year - 1).with_commas()} whole years of 365 days"
     :leap_days => "A leap day in every fourth of them"
     :skipped_leap_days => "But not in three century years of four"
@@ -125,12 +125,13 @@ view ConversionStep(other: Calendar, day: Day) {
 
 view ReplyStep(reply: Reply, day: Day, replies: [Day]) {
   <li class="reply-step">
-    <h4>"Wait {reply.delay.least} to {reply.delay.most} days for the reply"</h4>
+    <h4>"Wait {reply.delay.least} to {reply.delay.most.with_noun("day", "days")} for the reply"</h4>
     for later in replies[..min(replies.size, replies_shown)] {
-      names = readings(reply.heading, later).map(it => "{date_text(it.date)} ({it.calendar.label})")
+      ways = readings(reply.heading, later)
+      names = ways.map(it => "{date_text(it.date)} ({it.calendar.label})")
       <p>
         "{weekday_of(later).label}, {either(names)} is day {later.with_commas()}, which is "
-        "{(later - day).with_noun("day", "days")} later."
+        "{(later - day).with_noun("day", "days")} later." {year_remark(ways)}
       </p>
     }
     if replies.size > replies_shown {
@@ -139,6 +140,14 @@ view ReplyStep(reply: Reply, day: Day, replies: [Day]) {
       </p>
     }
   </li>
+}
+
+fn year_remark(ways: [Reading]) -> Text {
+  if ways is [only] and only.years is [year] and year.number != only.date.year {
+    return " Its writer called the year {year.number}."
+  }
+
+  ""
 }
 
 view Citation(text: Str) {

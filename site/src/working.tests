@@ -56,3 +56,12 @@ test "the chosen date can be copied for a catalog" {
   tab.click("Copy the date")
   expect tab.copied() == "Tuesday, 9 February 1713/14 O.S. (20 February 1714 N.S.)"
 }
+
+test "a reply's year is explained where it isn't ours" {
+  tab = open_tab("/")
+  tab.click("Examples")
+  tab.click("Answered before it was written")
+  expect tab.texts(css(".reply-step p")) == [
+    "Monday, 4 February 1712 (Julian) is day 2,346,400, which is 6 days later. Its writer called the year 1711.",
+  ]
+}
