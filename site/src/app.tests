@@ -122,3 +122,8 @@ test "the page fits a phone, where a button leads down to the dates" {
   expect not tab.overflows_horizontally(css("html"))
   expect tab.bounding_box(css("#dates table")).width < tab.bounding_box(css("#dates")).width
 }
+
+test "clicking and typing at random never breaks the page" {
+  set_time_limit(120s)
+  open_tab("/").run_random_steps(200)
+}
