@@ -11,7 +11,7 @@
   --rule: light-dark(#ddd3c1, #413930);
   --highlight: light-dark(#f6ead0, #3b3020);
   --accent: var(--highlight);
-  --secondary: light-dark(#e8dfcd, #352e27);
+  --secondary: light-dark(#f6efe0, #352e27);
   --julian: light-dark(#a3301f, #f0937f);
   --gregorian: light-dark(#1f5a8a, #8dbde6);
 }

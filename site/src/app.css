@@ -9,6 +9,8 @@ header {
   margin-bottom: 1.25rem;
 }
 
+header :global(button:not([role=menuitem])) { border: 1px solid var(--rule) }
+
 h1 { font-size: 2rem; font-weight: 600 }
 
 main { display: grid; grid-template-columns: 23rem minmax(0, 1fr); gap: 1.25rem; align-items: start }

@@ -90,7 +90,11 @@ fn attempt(clues: Clues, clue: Clue, stretch: Stretch) -> Remedy? {
 
   looser = relaxed(clues, clue, stretch)
   days = search(looser).days
-  if days.is_empty() { none } else { Remedy { clue, clues: looser, days } }
+  if days.is_empty() { return none }
+
+  // The first day is the witness that this helps.
+  prove days.has(days[0]) and fits(looser, days[0])
+  Remedy { clue, clues: looser, days }
 }
 
 // A limit is moved outward by `stretch`, and any other clue is given up altogether.

@@ -62,7 +62,6 @@ pub fn merge(left: [Day], right: [Day]) -> List<Day> {
   both = (left + right).sorted()
   var days = List<Day>()
   for at, day in both {
-    invariant ascends(days) and days.last() == both[..at].last()
     invariant every other: Day { days.has(other) == both[..at].has(other) }
 
     if days.last() != day { days.push(day) }

@@ -19,6 +19,7 @@ pub fn search(clues: Clues) -> Found {
   reply = clues.reply else return Found { days }
   replies = reply_days(reply, clues.years.first_day(), clues.years.last_day() + reply.delay.most)
 
+  // That stretch has every reply that a letter in the range could have had.
   prove every day in days {
     has_reply(day, replies, reply.delay) == is_answered(reply, day)
   }
