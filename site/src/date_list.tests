@@ -35,10 +35,20 @@ test "a long list comes in pages, and a short one never opens on an empty page" 
   tab = open_tab("/")
   tab.click("Tue")
   tab.click("Julian Old Style")
+  tab.click("Wed 9 Feb 1724")
+  expect tab.is_visible("Tue 9 Feb 1700")
   tab.click("Next page")
   expect tab.texts(css(".row-link[aria-current]")) == ["Fri 9 Feb 1725"]
   tab.click("Next page")
   expect tab.texts(css("#dates .row-link")) == ["Mon 9 Feb 1750"]
   tab.type("To year", "1701")
   expect tab.texts(css("#dates .row-link")) == ["Tue 9 Feb 1700", "Wed 9 Feb 1701"]
+}
+
+test "a day is read only in the calendars that put it inside the range" {
+  tab = open_tab("/")
+  tab.click("New letter")
+  tab.click("1 January as today")
+  expect tab.texts(css(".written"))[9..12]
+    == ["10 Jan 1700 Gregorian", "1 Jan 1700 Julian", "11 Jan 1700 Gregorian"]
 }

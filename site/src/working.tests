@@ -65,3 +65,15 @@ test "a reply's year is explained where it isn't ours" {
     "Monday, 4 February 1712 (Julian) is day 2,346,400, which is 6 days later. Its writer called the year 1711.",
   ]
 }
+
+test "a leap day is named only once it has passed, and a year can turn early" {
+  tab = open_tab("/")
+  tab.click("Tue 9 Feb 1712")
+  expect tab.is_visible("The months before February")
+  tab.click("Apr")
+  tab.click("25 March before Pisa")
+  tab.click("Tue 20 Apr 1700")
+  expect tab.is_visible("The months before April, with a leap day")
+  expect tab.texts(css(".sum dd")) == ["1,721,423", "620,135", "424", "91", "9", "2,342,082"]
+  expect tab.is_visible("If the year began on the 25 March before ours, it was already 1701.")
+}
