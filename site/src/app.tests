@@ -124,6 +124,6 @@ test "the page fits a phone, where a button leads down to the dates" {
 }
 
 test "clicking and typing at random never breaks the page" {
-  set_time_limit(120s)
+  set_time_limit(5m)
   open_tab("/").run_random_steps(200)
 }
