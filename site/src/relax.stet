@@ -1,7 +1,8 @@
 // When nothing fits, finds each single clue that would let some date in if it were relaxed.
 import ./calendar { Day }
-import ./clues { Clues, Heading, earliest_year, fits, latest_year, longest_delay }
+import ./clues { Clues, Heading, Reply, earliest_year, fits, latest_year, longest_delay }
 import ./figures { Figures }
+import ./scan { ascends }
 import ./search { search }
 
 pub type Part = weekday | day | month | year | calendar | year_start
@@ -31,10 +32,16 @@ pub data Remedy { clue: Clue, clues: Clues, days: List<Day> }
 pub fn remedies(clues: Clues) -> List<Remedy> {
   // A clue is offered exactly when relaxing it would help.
   claim every clue: Clue {
-    (any remedy in result { remedy.clue == clue }) == helps(clues, clue, full_stretch)
+    (any remedy in result { remedy.clue == clue }) == could_help(clues, clue)
   }
 
-  claim every remedy in result { keeps_its_word(remedy) and changes_one_clue(clues, remedy) }
+  claim every remedy in result {
+    keeps_its_word(remedy) and relaxes(clues, remedy.clue, remedy.clues)
+  }
+
+  claim if not has_date(clues) {
+    every remedy in result { goes_no_further_than_needed(clues, remedy) }
+  }
 
   var found = List<Remedy>()
   for clue in every_clue {
@@ -44,25 +51,79 @@ pub fn remedies(clues: Clues) -> List<Remedy> {
   found
 }
 
-spec fn helps(clues: Clues, clue: Clue, stretch: Stretch) -> Bool {
-  any day: Day { fits(relaxed(clues, clue, stretch), day) }
+// What it means to relax one clue: `looser` has that clue given up, or that limit moved outward,
+// and every other as it was. The code is held to this, so it mustn't call `relaxed` or `forget`.
+spec fn relaxes(clues: Clues, clue: Clue, looser: Clues) -> Bool {
+  gives_up(clues.heading, if clue is :letter(part) { part } else { none }, looser.heading)
+    and may_rise(clue == :first_year, looser.years.from, clues.years.from)
+    and may_rise(clue == :last_year, clues.years.to, looser.years.to)
+    and match (clues.reply, looser.reply) {
+      (none, after) => after is none
+      (some(_), none) => clue == :whole_reply
+      (some(before), some(after)) => clue != :whole_reply and relaxes_reply(before, clue, after)
+    }
+}
+
+spec fn relaxes_reply(reply: Reply, clue: Clue, looser: Reply) -> Bool {
+  gives_up(reply.heading, if clue is :reply(part) { part } else { none }, looser.heading)
+    and may_rise(clue == :least_delay, looser.delay.least, reply.delay.least)
+    and may_rise(clue == :most_delay, reply.delay.most, looser.delay.most)
+}
+
+spec fn gives_up(heading: Heading, part: Part?, looser: Heading) -> Bool {
+  looser.weekdays == (if part == :weekday { [] } else { heading.weekdays })
+    and looser.months == (if part == :month { [] } else { heading.months })
+    and looser.day.places == (if part == :day { [] } else { heading.day.places })
+    and looser.year.places == (if part == :year { [] } else { heading.year.places })
+    and looser.calendars == (if part == :calendar { [] } else { heading.calendars })
+    and looser.year_starts == (if part == :year_start { [] } else { heading.year_starts })
+}
+
+spec fn may_rise(is_relaxed: Bool, low: Int, high: Int) -> Bool {
+  if is_relaxed { low <= high } else { low == high }
+}
+
+spec fn has_date(clues: Clues) -> Bool {
+  any day: Day { fits(clues, day) }
+}
+
+spec fn could_help(clues: Clues, clue: Clue) -> Bool {
+  any looser: Clues { relaxes(clues, clue, looser) and has_date(looser) }
 }
 
 // Whoever takes a remedy gets the dates that it promised, and never an empty list.
 spec fn keeps_its_word(remedy: Remedy) -> Bool {
-  remedy.days.size > 0 and every day: Day { remedy.days.has(day) == fits(remedy.clues, day) }
+  remedy.days.size > 0
+    and ascends(remedy.days)
+    and every day: Day { remedy.days.has(day) == fits(remedy.clues, day) }
 }
 
-spec fn changes_one_clue(clues: Clues, remedy: Remedy) -> Bool {
-  any stretch: Stretch {
-    identical(remedy.clues, relaxed(clues, remedy.clue, stretch))
+// Any other way of relaxing the same clue that lets a date in goes at least as far.
+spec fn goes_no_further_than_needed(clues: Clues, remedy: Remedy) -> Bool {
+  every other: Clues {
+    if relaxes(clues, remedy.clue, other) and has_date(other) {
+      relaxes(remedy.clues, remedy.clue, other)
+    }
   }
 }
 
 fn remedy_for(clues: Clues, clue: Clue) -> Remedy? {
-  claim (result is not none) == helps(clues, clue, full_stretch)
+  claim (result is not none) == could_help(clues, clue)
   claim if result is some(remedy) {
-    remedy.clue == clue and keeps_its_word(remedy) and changes_one_clue(clues, remedy)
+    remedy.clue == clue and keeps_its_word(remedy) and relaxes(clues, clue, remedy.clues)
+  }
+
+  claim if result is some(remedy) and not has_date(clues) {
+    goes_no_further_than_needed(clues, remedy)
+  }
+
+  // If any way of relaxing the clue helps, the furthest does.
+  prove every other: Clues {
+    if relaxes(clues, clue, other) and has_date(other) {
+      has_date(relaxed(clues, clue, full_stretch))
+    }
+  } by {
+    keeps_a_date(other, clue, relaxed(clues, clue, full_stretch))
   }
 
   var best = try attempt(clues, clue, full_stretch)
@@ -71,6 +132,10 @@ fn remedy_for(clues: Clues, clue: Clue) -> Remedy? {
   // A limit is moved no further than it has to be, which bisection finds.
   var too_little: Stretch = 0, enough: Stretch = full_stretch
   while enough - too_little > 1 {
+    invariant best.clue == clue and keeps_its_word(best)
+    invariant identical(best.clues, relaxed(clues, clue, enough))
+    invariant has_date(clues) or not has_date(relaxed(clues, clue, too_little))
+
     middle = (too_little + enough) / 2
     if attempt(clues, clue, middle) is some(remedy) {
       (best, enough) = (remedy, middle)
@@ -79,13 +144,24 @@ fn remedy_for(clues: Clues, clue: Clue) -> Remedy? {
     }
   }
 
+  // If a nearer limit helped, so would the one that was too little.
+  prove every other: Clues {
+    if relaxes(clues, clue, other) and has_date(other) and not relaxes(best.clues, clue, other) {
+      has_date(relaxed(clues, clue, too_little))
+    }
+  } by {
+    keeps_a_date(other, clue, relaxed(clues, clue, too_little))
+  }
+
   best
 }
 
 fn attempt(clues: Clues, clue: Clue, stretch: Stretch) -> Remedy? {
-  claim (result is not none) == helps(clues, clue, stretch)
+  claim (result is not none) == has_date(relaxed(clues, clue, stretch))
   claim if result is some(remedy) {
-    remedy.clue == clue and keeps_its_word(remedy) and changes_one_clue(clues, remedy)
+    remedy.clue == clue
+      and keeps_its_word(remedy)
+      and identical(remedy.clues, relaxed(clues, clue, stretch))
   }
 
   looser = relaxed(clues, clue, stretch)
@@ -99,6 +175,8 @@ fn attempt(clues: Clues, clue: Clue, stretch: Stretch) -> Remedy? {
 
 // A limit is moved outward by `stretch`, and any other clue is given up altogether.
 fn relaxed(clues: Clues, clue: Clue, stretch: Stretch) -> Clues {
+  claim relaxes(clues, clue, result)
+
   var looser = copy clues
   match clue {
     :letter(part) => forget(edit looser.heading, part)
@@ -129,7 +207,18 @@ fn forget(edit heading: Heading, part: Part) {
 }
 
 // Relaxing a clue never costs a date that fitted before.
-pub proof fn loses_no_date(clues: Clues, clue: Clue, stretch: Stretch, day: Day) {
-  require fits(clues, day)
-  claim fits(relaxed(clues, clue, stretch), day)
+pub proof fn loses_no_date(clues: Clues, clue: Clue, looser: Clues, day: Day) {
+  require relaxes(clues, clue, looser) and fits(clues, day)
+  claim fits(looser, day)
+}
+
+proof fn keeps_a_date(clues: Clues, clue: Clue, looser: Clues) {
+  require relaxes(clues, clue, looser) and has_date(clues)
+  claim has_date(looser)
+
+  prove every day: Day {
+    if fits(clues, day) { fits(looser, day) }
+  } by {
+    loses_no_date(clues, clue, looser, day)
+  }
 }

@@ -49,3 +49,13 @@ test "nothing is offered when two clues are wrong" {
   heading = Heading { months: [:february], day: legible("30"), year: legible("1650") }
   expect offered(Clues { heading, years: Years { from: 1700, to: 1729 } }) == []
 }
+
+test "a range can be stretched from one end of the centuries to the other" {
+  first = Heading { months: [:may], year: legible("500"), year_starts: [:january] }
+  late = Clues { heading: first, years: Years { from: 2100, to: 2100 } }
+  expect remedy(late, :first_year).clues.years == Years { from: 500, to: 2100 }
+
+  last = Heading { months: [:may], year: legible("2100"), year_starts: [:january] }
+  early = Clues { heading: last, years: Years { from: 500, to: 500 } }
+  expect remedy(early, :last_year).clues.years == Years { from: 500, to: 2100 }
+}
