@@ -14,3 +14,24 @@ test "Gregorian Easters are too, including the two exceptions to the moon's rule
   expect easter(:gregorian, 1954) == gregorian(18, :april, 1954)
   expect easter(:gregorian, 1981) == gregorian(19, :april, 1981)
 }
+
+// These came from Python's dateutil. Each line has a year, and then the day and month of Easter for
+// it and those after it. They run to 2105, the last year in which a reply could be written.
+const julian_easters: Str = embed "golden/julian_easters.txt"
+const gregorian_easters: Str = embed "golden/gregorian_easters.txt"
+
+fn easter_table(calendar: Calendar, from: Int) -> List<Text> {
+  var lines = List<Text>()
+  for year in from..=2105 {
+    if year == from or year % 10 == 0 { lines.push("{year}") }
+    date = calendar.date_of(easter(calendar, year))
+    lines[lines.size - 1].add(" {date.day}/{Int(date.month) + 1}")
+  }
+
+  lines
+}
+
+test "every Easter that a search can meet agrees with someone else's" {
+  expect easter_table(:julian, 500).join("\n") == julian_easters.trim()
+  expect easter_table(:gregorian, 1583).join("\n") == gregorian_easters.trim()
+}
