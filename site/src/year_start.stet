@@ -1,6 +1,6 @@
 // Writers didn't agree on when a year began, so one day could carry three different years.
 import json { Json }
-import ./calendar { Calendar, Date, Day }
+import ./calendar { Calendar, Date, Day, Month }
 import ./easter { easter }
 
 // `runs_ahead` says that the year began before our 1 January, and not on or after it.
@@ -33,11 +33,30 @@ pub fn YearStart.day_in(self, calendar: Calendar, year: Int) -> Int {
 
 // The year that the writer would have put on a letter that day.
 pub fn YearStart.written_year(self, calendar: Calendar, day: Day) -> Int {
+  claim result == year_by_custom(self, calendar, day)
   claim calendar.year_of(day) - 1 <= result <= calendar.year_of(day) + 1
 
   year = calendar.year_of(day)
   new_number = if @runs_ahead { year + 1 } else { year }
   if day >= @day_in(calendar, year) { new_number } else { new_number - 1 }
+}
+
+// Each custom as a handbook of dates gives it, without `runs_ahead` or `day_in`.
+spec fn year_by_custom(start: YearStart, calendar: Calendar, day: Day) -> Int {
+  date = calendar.date_of(day)
+  match start {
+    :january => date.year
+    :march => if is_before(date, :march, 1) { date.year - 1 } else { date.year }
+    :lady_day => if is_before(date, :march, 25) { date.year - 1 } else { date.year }
+    :easter => if day < easter(calendar, date.year) { date.year - 1 } else { date.year }
+    :pisan => if is_before(date, :march, 25) { date.year } else { date.year + 1 }
+    :september => if is_before(date, :september, 1) { date.year } else { date.year + 1 }
+    :christmas => if is_before(date, :december, 25) { date.year } else { date.year + 1 }
+  }
+}
+
+spec fn is_before(date: Date, month: Month, day: Int) -> Bool {
+  Int(date.month) < Int(month) or (date.month == month and date.day < day)
 }
 
 // The written year goes up by one on the writer's new year's day, and never changes otherwise.
