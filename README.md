@@ -59,7 +59,8 @@ All that's drawn is only tested: the list, the timeline, the letter's picture an
 - Nobody is taken to have written a Gregorian date before 15 October 1582. "In our calendar" carries
   the Gregorian back for earlier days. A Julian date is allowed in any year.
 - A day that fits in both calendars is listed once, with both readings.
-- A `?` is exactly one figure, so `?9` is 19 or 29, and not 9.
+- A `?` is exactly one figure, so `?9` is 19 or 29, and not 9. A zero in front counts only where it's
+  typed, so `09` is 9, and `[01]9` is 9 or 19.
 - A year that begins at Easter turns on the Sunday, by the Easter of the writer's own calendar.
 - Each end of the range and of the delay counts as one clue, and so does the reply as a whole.
 - The places under the starts of the year are only hints. The page doesn't know when each country

@@ -22,10 +22,11 @@ fn word(possible: [Str], guess: Str?) -> Stroke {
 }
 
 fn number(figures: Figures, guess: Int?) -> List<Stroke> {
-  guessed = if guess is some(value) { "{value}" } else { "?".repeat(max(figures.places.size, 2)) }
+  width = figures.places.size
+  guessed = if guess is some(value) { value.zero_pad(width) } else { "?".repeat(max(width, 2)) }
   if figures.is_blank() { return [:smudge(guessed)] }
 
-  List.filled_by(figures.places.size, i => match figures.places[i] {
+  List.filled_by(width, i => match figures.places[i] {
     :one_of([digit]) => Stroke.clear("{digit}")
     else => Stroke.smudge("{Char(guessed[i])}")
   })

@@ -51,8 +51,15 @@ pub fn Figures.allow(self, number: Int) -> Bool {
   @is_blank() or spell(@places, number)
 }
 
+// Each digit has a figure that could be it. Any figures in front of those could be read as zeros.
 spec fn lines_up(places: [Figure], written: [u8]) -> Bool {
-  written.size == places.size and every i, figure in places { figure.allows(written[i] - '0') }
+  spare = places.size - written.size
+  spare >= 0 and every i, figure in places {
+    match figure {
+      :smudged => i >= spare
+      :one_of(digits) => digits.has(if i < spare { 0 } else { written[i - spare] - '0' })
+    }
+  }
 }
 
 // This runs for every day in the range, so it peels off digits and builds no text.
@@ -61,7 +68,9 @@ fn spell(places: [Figure], number: Int) -> Bool {
 
   last = places.last() else return false
   if not last.allows(number % 10) { return false }
-  if number < 10 { places.size == 1 } else { spell(places[..places.size - 1], number / 10) }
+  front = places[..places.size - 1]
+  if number >= 10 { return spell(front, number / 10) }
+  front.all(figure => figure is :one_of(digits) and digits.has(0))
 }
 
 fn Figure.allows(self, digit: Int) -> Bool {

@@ -13,6 +13,12 @@ test "brackets give the readings of one figure" {
   expect allowed("1[67][38]0", 1000, 2000) == [1630, 1680, 1730, 1780]
 }
 
+test "a first figure that's in doubt may be a zero" {
+  expect allowed("[01]9", 1, 31) == [9, 19]
+  expect allowed("[03]?", 1, 31) == [1, 2, 3, 4, 5, 6, 7, 8, 9, 30, 31]
+  expect allowed("[01]?9", 1, 110) == [19, 29, 39, 49, 59, 69, 79, 89, 99, 109]
+}
+
 expect allowed(" ", 1, 31).size == 31
 expect allowed(" 09 ", 1, 31) == [9]
 
