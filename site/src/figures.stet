@@ -1,16 +1,28 @@
 // A number that's partly legible, such as 17?4 or 1[37].
 
 // A figure that's in doubt lists what it might be, and one that's clear lists only itself.
-pub type Figure = smudged | one_of(List<Int>)
+pub type Figure = smudged | one_of(Digits)
+pub type Digits = List<Digit> where it.size > 0
+pub type Digit = Int where 0 <= it <= 9
 
 // With no figures at all, not even the number's length is known.
 pub data Figures { places: List<Figure> = [] }
 
 // Reads digits, a ? for each smudged one, and brackets round the readings of a doubtful one.
 pub fn Figures.read(typed: Str) -> Figures? {
+  claim (result is none) == (notated(typed.trim().bytes) is none)
+  claim if result is some(figures) and notated(typed.trim().bytes) is some(all) {
+    figures.places == without_idle_zeros(all)
+  }
+
   var places = List<Figure>()
   var rest = typed.trim().bytes
   while rest.first() is some(byte) {
+    invariant (notated(typed.trim().bytes) is none) == (notated(rest) is none)
+    invariant if notated(typed.trim().bytes) is some(all) and notated(rest) is some(more) {
+      all == places + more
+    }
+
     rest = rest[1..]
     match byte {
       '?' => places.push(:smudged)
@@ -24,18 +36,92 @@ pub fn Figures.read(typed: Str) -> Figures? {
   }
 
   // A zero in front, as in 09, adds nothing.
-  while places.size > 1 and places[0] == :one_of([0]) { _ = places.remove(0) }
+  spec all = places
+  while places.size > 1 and places[0] == :one_of([0]) {
+    invariant without_idle_zeros(places) == without_idle_zeros(all)
+
+    _ = places.remove(0)
+  }
+
   Figures { places }
 }
 
+// The figures that some text stands for, or none if it isn't in the notation.
+pub spec fn notated(text: [u8]) -> List<Figure>? {
+  decreases text.size
+
+  if text.size == 0 { return some([]) }
+  if text[0] == '?' { return [Figure.smudged] + (try notated(text[1..])) }
+  if text[0] != '[' { return [try any_of(text[..1])] + (try notated(text[1..])) }
+  (inside, after) = text[1..].cut(']')
+  [try any_of(inside)] + (try notated(try after))
+}
+
+spec fn any_of(text: [u8]) -> Figure? {
+  if text.size > 0 and (every byte in text { '0' <= byte <= '9' }) {
+    Figure.one_of(text.map(byte => Int(byte) - '0'))
+  } else {
+    none
+  }
+}
+
+pub spec fn without_idle_zeros(places: [Figure]) -> [Figure] {
+  if places.size > 1 and places[0] == :one_of([0]) {
+    without_idle_zeros(places[1..])
+  } else {
+    places
+  }
+}
+
 fn read_digits(bytes: [u8]) -> Figure? {
+  claim result == any_of(bytes)
+
   if bytes.is_empty() or not bytes.all(byte => byte.is_digit()) { return none }
   Figure.one_of(bytes.map(byte => Int(byte) - '0'))
 }
 
-pub fn Figures.typed(self) -> Text { @places.map(figure => figure.typed()).join("") }
+pub fn Figures.typed(self) -> Text {
+  // What's put back in a field stands for the same figures.
+  claim notated(result.trim().bytes) == some(@places)
+
+  text = @places.map(figure => figure.typed()).join("")
+  prove text.bytes == @places.flat_map(notation)
+  proof reads_back(@places)
+  text
+}
+
+spec fn notation(figure: Figure) -> List<u8> {
+  :one_of(digits) = figure else return "?"
+  readings = digits.map(digit => u8(digit + '0'))
+  if digits.size == 1 { readings } else { "[" + readings + "]" }
+}
+
+proof fn reads_back(places: [Figure]) {
+  require places.flat_map(notation).size <= Size.max_items()
+  claim notated(places.flat_map(notation)) == some(places)
+  claim every byte in places.flat_map(notation) { byte > ' ' }
+
+  if places.size > 0 {
+    reads_back(places[1..])
+    prove places.flat_map(notation) == notation(places[0]) + places[1..].flat_map(notation)
+    reads_one_back(places[0], places[1..].flat_map(notation))
+  }
+}
+
+proof fn reads_one_back(figure: Figure, rest: [u8]) {
+  require (notation(figure) + rest).size <= Size.max_items()
+  claim if notated(rest) is some(more) { notated(notation(figure) + rest) == some([figure] + more) }
+
+  if figure is :one_of(digits) {
+    readings = digits.map(digit => u8(digit + '0'))
+    prove any_of(readings) == some(figure)
+    cut_join(readings, ']', rest)
+  }
+}
 
 fn Figure.typed(self) -> Text {
+  claim result.bytes == notation(self)
+
   :one_of(digits) = self else return "?"
   readings = digits.map(digit => "{digit}").join("")
   if digits.size == 1 { readings } else { "[{readings}]" }
@@ -76,6 +162,6 @@ fn spell(places: [Figure], number: Int) -> Bool {
 fn Figure.allows(self, digit: Int) -> Bool {
   match self {
     :smudged => true
-    :one_of(digits) => digits.has(digit)
+    :one_of(digits) => digits.any(reading => reading == digit)
   }
 }

@@ -25,3 +25,7 @@ expect allowed(" 09 ", 1, 31) == [9]
 test "anything else doesn't read" {
   expect Figures.read(each("9th", "1[2", "1[]", "1]", "[?]", "-1", "1 2", "é")) is none
 }
+
+test "figures are typed back in their shortest form" {
+  expect Figures.read(" 0[1]?[38] ").map(figures => figures.typed()) == "1?[38]"
+}
