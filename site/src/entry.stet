@@ -4,7 +4,7 @@ import ./calendar { Calendar, Month, Weekday }
 import ./clues {
   Clues, Delay, Heading, Reply, Wait, Year, Years, earliest_year, latest_year, longest_delay,
 }
-import ./figures { Figures }
+import ./figures { Figures, notated, without_idle_zeros }
 import ./year_start { YearStart }
 
 pub data HeadingEntry is Json {
@@ -30,6 +30,12 @@ pub data Entry is Json {
 pub data Mistake { advice: Text }
 
 pub fn Entry.clues(self) -> Clues {
+  // A form is read as just what it says, and is refused only if it says no clues.
+  claim if succeeds { @says(result) }
+  claim every clues: Clues {
+    if @says(clues) { succeeds and result == clues }
+  }
+
   Clues {
     heading: @letter.heading(),
     years: @years(),
@@ -37,7 +43,47 @@ pub fn Entry.clues(self) -> Clues {
   }
 }
 
+pub spec fn Entry.says(self, clues: Clues) -> Bool {
+  @letter.says(clues.heading)
+    and says_number(@from, clues.years.from)
+    and says_number(@to, clues.years.to)
+    and @has_reply == (clues.reply is not none)
+    and if clues.reply is some(reply) {
+      @reply.says(reply.heading)
+        and says_number(@least, reply.delay.least)
+        and says_number(@most, reply.delay.most)
+    } else {
+      true
+    }
+}
+
+spec fn HeadingEntry.says(self, heading: Heading) -> Bool {
+  heading.weekdays == @weekdays
+    and heading.months == @months
+    and says_figures(@day, heading.day)
+    and could_be_between(heading.day, 1, 31)
+    and says_figures(@year, heading.year)
+    and could_be_between(heading.year, 499, 2101)
+    and heading.calendars == @calendars
+    and heading.year_starts == @year_starts
+}
+
+spec fn says_number(typed: Str, number: Int) -> Bool { parsed_int(typed.trim()) == some(number) }
+
+spec fn says_figures(typed: Str, figures: Figures) -> Bool {
+  notated(typed.trim().bytes) is some(places) and figures.places == without_idle_zeros(places)
+}
+
+spec fn could_be_between(figures: Figures, least: Int, most: Int) -> Bool {
+  any number: Int { least <= number <= most and figures.allow(number) }
+}
+
 pub fn HeadingEntry.heading(self) -> Heading {
+  claim if succeeds { @says(result) }
+  claim every heading: Heading {
+    if @says(heading) { succeeds and result == heading }
+  }
+
   Heading {
     weekdays: @weekdays,
     months: @months,
@@ -66,6 +112,14 @@ pub fn HeadingEntry.year_figures(self) -> Figures {
 
 // Returns none unless the figures could be some number from `least` to `most`.
 fn figures_between(typed: Str, least: Int, most: Int) -> Figures? {
+  claim if result is some(figures) {
+    says_figures(typed, figures) and could_be_between(figures, least, most)
+  }
+
+  claim every figures: Figures {
+    if says_figures(typed, figures) and could_be_between(figures, least, most) { result == figures }
+  }
+
   figures = try Figures.read(typed)
   for number in least..=most {
     if figures.allow(number) { return figures }

@@ -49,6 +49,9 @@ pub fn Figures.read(typed: Str) -> Figures? {
 // The figures that some text stands for, or none if it isn't in the notation.
 pub spec fn notated(text: [u8]) -> List<Figure>? {
   decreases text.size
+  claim if result is not none {
+    every byte in text { byte is '0'..='9' | '?' | '[' | ']' }
+  }
 
   if text.size == 0 { return some([]) }
   if text[0] == '?' { return [Figure.smudged] + (try notated(text[1..])) }
