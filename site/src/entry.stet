@@ -5,6 +5,7 @@ import ./clues {
   Clues, Delay, Heading, Reply, Wait, Year, Years, earliest_year, latest_year, longest_delay,
 }
 import ./figures { Figures, notated, without_idle_zeros }
+import ./relax { Clue, relaxes }
 import ./year_start { YearStart }
 
 pub data HeadingEntry is Json {
@@ -155,6 +156,16 @@ fn read_wait(typed: Str) -> Wait {
 
 // Fills in the form so that it reads as these clues.
 pub fn Entry.fill(edit self, clues: Clues) {
+  // Once an offer is taken, the form says just what was offered.
+  claim every before: Clues {
+    every clue: Clue {
+      if (old self).says(before) and relaxes(before, clue, clues) { @says(clues) }
+    }
+  }
+
+  // Setting a reply aside doesn't erase it.
+  claim if clues.reply is none { (@reply, @least, @most) == old (@reply, @least, @most) }
+
   @letter = entry_for(clues.heading)
   (@from, @to) = ("{clues.years.from}", "{clues.years.to}")
   @has_reply = clues.reply is not none
@@ -165,6 +176,10 @@ pub fn Entry.fill(edit self, clues: Clues) {
 }
 
 fn entry_for(heading: Heading) -> HeadingEntry {
+  claim if can_be_typed(heading.day, 1, 31) and can_be_typed(heading.year, 499, 2101) {
+    result.says(heading)
+  }
+
   HeadingEntry {
     weekdays: heading.weekdays,
     months: heading.months,
@@ -173,4 +188,8 @@ fn entry_for(heading: Heading) -> HeadingEntry {
     calendars: heading.calendars,
     year_starts: heading.year_starts,
   }
+}
+
+spec fn can_be_typed(figures: Figures, least: Int, most: Int) -> Bool {
+  figures.places == without_idle_zeros(figures.places) and could_be_between(figures, least, most)
 }

@@ -69,6 +69,8 @@ spec fn any_of(text: [u8]) -> Figure? {
 }
 
 pub spec fn without_idle_zeros(places: [Figure]) -> [Figure] {
+  claim result.size <= 1 or result[0] != :one_of([0])
+
   if places.size > 1 and places[0] == :one_of([0]) {
     without_idle_zeros(places[1..])
   } else {

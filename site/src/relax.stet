@@ -53,7 +53,7 @@ pub fn remedies(clues: Clues) -> List<Remedy> {
 
 // What it means to relax one clue: `looser` has that clue given up, or that limit moved outward,
 // and every other as it was. The code is held to this, so it mustn't call `relaxed` or `forget`.
-spec fn relaxes(clues: Clues, clue: Clue, looser: Clues) -> Bool {
+pub spec fn relaxes(clues: Clues, clue: Clue, looser: Clues) -> Bool {
   gives_up(clues.heading, if clue is :letter(part) { part } else { none }, looser.heading)
     and may_rise(clue == :first_year, looser.years.from, clues.years.from)
     and may_rise(clue == :last_year, clues.years.to, looser.years.to)
