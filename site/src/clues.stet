@@ -32,7 +32,11 @@ pub data Heading {
 pub data Reply { heading: Heading, delay: Delay }
 pub data Clues { heading: Heading, years: Years, reply: Reply? = none }
 
-pub fn allows<T: Equal>(choices: [T], value: T) -> Bool { choices.is_empty() or choices.has(value) }
+pub fn allows<T: Equal>(choices: [T], value: T) -> Bool {
+  claim result == (choices.size == 0 or any choice in choices { choice == value })
+
+  choices.is_empty() or choices.has(value)
+}
 
 // This is the definition that the search is held to.
 pub spec fn fits(clues: Clues, day: Day) -> Bool {
@@ -87,6 +91,13 @@ pub fn Heading.fits_year(self, start: YearStart, calendar: Calendar, day: Day) -
 
 // Whether the letter itself, leaving any reply aside, can be read as `day` in this calendar.
 pub fn Clues.reads_as(self, calendar: Calendar, day: Day) -> Bool {
+  claim result
+    == (@years.from <= calendar.date_of(day).year <= @years.to
+      and could_write(@heading, calendar, day))
+
+  // Such a day is within the timeline's ends.
+  claim if result { @years.first_day() <= day <= @years.last_day() }
+
   @heading.fits_in(calendar, day) and @years.from <= calendar.year_of(day) <= @years.to
 }
 

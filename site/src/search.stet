@@ -9,7 +9,7 @@ pub data Found { days: List<Day> = [], ruled_out: List<Day> = [] }
 pub fn search(clues: Clues) -> Found {
   // Every day that fits is listed, and no other.
   claim every day: Day { result.days.has(day) == fits(clues, day) }
-  claim ascends(result.days)
+  claim ascends(result.days) and ascends(result.ruled_out)
   claim every day: Day {
     result.ruled_out.has(day)
       == (fits_letter(clues.heading, clues.years, day) and not fits(clues, day))
@@ -61,7 +61,7 @@ fn sift(days: [Day], replies: [Day], delay: Delay) -> Found {
     result.ruled_out.has(day) == (days.has(day) and not has_reply(day, replies, delay))
   }
 
-  claim ascends(result.days)
+  claim ascends(result.days) and ascends(result.ruled_out)
 
   var found = Found {}
   for day in days {

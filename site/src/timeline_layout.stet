@@ -15,21 +15,34 @@ pub fn place_of(years: Years, day: Int) -> F64 {
 
 // Marks those of `days` that the letter fits in this calendar.
 pub fn marks(clues: Clues, calendar: Calendar, days: [Day]) -> List<Mark> {
+  // Each day that reads in this calendar is under just one mark, and no mark is empty.
+  claim days_under(result) == days.filter(day => clues.reads_as(calendar, day))
+  claim every mark in result { mark.days.size > 0 }
+
   first = clues.years.first_day()
   length = clues.years.last_day() - first + 1
   var found = List<Mark>()
-  for day in days {
+  for at, day in days {
+    invariant days_under(found) == days[..at].filter(other => clues.reads_as(calendar, other))
+
     if not clues.reads_as(calendar, day) { continue }
     slot = (day - first) * slots / length
     if found.last()?.slot != slot {
       found.push(Mark { slot, at: place_of(clues.years, day), days: [] })
     }
 
+    spec before = found
+    prove days_under(before) == days_under(before[..before.size - 1]) + before[before.size - 1].days
     found[found.size - 1].days.push(day)
+    prove identical(found[..found.size - 1], before[..before.size - 1])
+    prove days_under(found) == days_under(found[..found.size - 1]) + found[found.size - 1].days
+    prove days_under(found) == days_under(before) + [day]
   }
 
   found
 }
+
+spec fn days_under(row: [Mark]) -> List<Day> { row.flat_map(mark => mark.days) }
 
 // The least distance between two dates, which decides how large they can be drawn.
 pub fn elbow_room(row: [Mark]) -> F64 {
