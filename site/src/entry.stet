@@ -37,6 +37,9 @@ pub fn Entry.clues(self) -> Clues {
     if @says(clues) { succeeds and result == clues }
   }
 
+  claim terminates
+  claim never panics except ["deep recursion"]
+
   Clues {
     heading: @letter.heading(),
     years: @years(),

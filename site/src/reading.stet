@@ -20,6 +20,9 @@ pub fn letter_readings(clues: Clues, day: Day) -> List<Reading> {
 
   claim every reading in result { is_true_to(reading, clues.heading, day) }
 
+  claim terminates
+  claim never panics except ["deep recursion"]
+
   readings(clues.heading, day).filter(reading => clues.reads_as(reading.calendar, day))
 }
 

@@ -43,6 +43,9 @@ pub fn remedies(clues: Clues) -> List<Remedy> {
     every remedy in result { goes_no_further_than_needed(clues, remedy) }
   }
 
+  claim terminates
+  claim never panics except ["deep recursion"]
+
   var found = List<Remedy>()
   for clue in every_clue {
     if remedy_for(clues, clue) is some(remedy) { found.push(remedy) }

@@ -15,6 +15,11 @@ pub fn search(clues: Clues) -> Found {
       == (fits_letter(clues.heading, clues.years, day) and not fits(clues, day))
   }
 
+  // The claims above would say nothing of a search that gave no answer. The only recursion is over
+  // the digits of a day or a year.
+  claim terminates
+  claim never panics except ["deep recursion"]
+
   days = letter_days(clues)
   reply = clues.reply else return Found { days }
   replies = reply_days(reply, clues.years.first_day(), clues.years.last_day() + reply.delay.most)
