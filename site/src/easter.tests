@@ -1,3 +1,4 @@
+import ./almanac { gregorian_easters, julian_easters }
 import ./helpers { gregorian, julian }
 
 test "Julian Easters are those of the record" {
@@ -14,11 +15,6 @@ test "Gregorian Easters are too, including the two exceptions to the moon's rule
   expect easter(:gregorian, 1954) == gregorian(18, :april, 1954)
   expect easter(:gregorian, 1981) == gregorian(19, :april, 1981)
 }
-
-// These came from Python's dateutil. Each line has a year, and then the day and month of Easter for
-// it and those after it. They run to 2105, the last year in which a reply could be written.
-const julian_easters: Str = embed "golden/julian_easters.txt"
-const gregorian_easters: Str = embed "golden/gregorian_easters.txt"
 
 fn easter_table(calendar: Calendar, from: Int) -> List<Text> {
   var lines = List<Text>()

@@ -1,38 +1,12 @@
 // These compare the search and its readings with an almanac that's written out a day at a time.
+import ./almanac { Case, almanacs }
 import ./calendar { Month, Weekday }
 import ./clues { Years }
 import ./helpers { legible }
 import ./search { search }
 import ./timeline_layout { marks }
 
-data Leaf { day: Day, weekday: Weekday, calendar: Calendar, date: Date }
-
-// It covers 1699 to 1701, when the calendars drew apart. Gregorian 1699 began on a Thursday, and
-// Julian 1699 ten days later.
-fn almanac(calendar: Calendar) -> List<Leaf> {
-  var count = if calendar == :julian { 10 } else { 0 }
-  var leaves = List<Leaf>()
-  for year in 1699..=1701 {
-    february = if year == 1700 and calendar == :julian { 29 } else { 28 }
-    for i, length in [31, february, 31, 30, 31, 30, 31, 31, 30, 31, 30, 31] {
-      for day in 1..=length {
-        date = Date { year, month: Month.all[i], day }
-        leaves.push(Leaf {
-          day: 2_341_608 + count,
-          weekday: Weekday.all[(3 + count) % 7],
-          calendar,
-          date,
-        })
-
-        count += 1
-      }
-    }
-  }
-
-  leaves
-}
-
-const both_almanacs = (almanac(:julian) + almanac(:gregorian)).sorted_by(leaf => leaf.day)
+const both_almanacs = almanacs(1699, 1701)
 
 fn english_year(date: Date) -> Int {
   if (Int(date.month), date.day) < (Int(Month.march), 25) { date.year - 1 } else { date.year }
@@ -67,5 +41,18 @@ test "the list and the timeline have just what the almanac has" (
   for calendar in Calendar.all {
     drawn = marks(clues, calendar, days).flat_map(mark => mark.days)
     expect drawn == expected.filter(leaf => leaf.calendar == calendar).map(leaf => leaf.day)
+  }
+}
+
+test "a form gives the almanac's dates, written years and replies" (case: Case) {
+  clues = case.entry().clues()
+  listed = search(clues).days.flat_map(day => letter_readings(clues, day).map(it => (day, it)))
+  expected = case.findings()
+  expect listed.map(((day, it)) => (day, it.calendar, it.date))
+    == expected.map(it => (it.leaf.day, it.leaf.calendar, it.leaf.date))
+  for i, (day, reading) in listed {
+    years = reading.years.flat_map(year => year.starts.map(start => (start, year.number)))
+    expect years.sorted_by(((start, _)) => Int(start)) == expected[i].years
+    expect answers(clues, day) == expected[i].replies
   }
 }
