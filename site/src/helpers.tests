@@ -1,5 +1,7 @@
+import json
 import ./calendar { Calendar, Date, Day, Month }
 import ./clues { Clues, Heading, Years }
+import ./entry { Entry }
 import ./figures { Figures }
 
 pub fn julian(day: Int, month: Month, year: Int) -> Day {
@@ -19,3 +21,5 @@ pub fn tuesday_letter() -> Clues {
     years: Years { from: 1700, to: 1729 },
   }
 }
+
+pub fn link_to(entry: Entry) -> Text { "/?clues={json.encode(entry).percent_encode()}" }

@@ -1,4 +1,6 @@
 import test_tabs { BrowserTab, css, open_tab }
+import ./entry { Entry, HeadingEntry }
+import ./helpers { link_to }
 
 with test_tabs
 
@@ -78,4 +80,105 @@ test "the page says so when no single clue is enough" {
   tab.type("Day", "30")
   tab.type("Year as written", "1650")
   expect tab.texts(css("#remedies h2")) == ["No single clue is to blame"]
+}
+
+// Every clue here is right, and fits only Tuesday, 20 February 1714. The reply took 13 days.
+const sound_entry = Entry {
+  letter: HeadingEntry {
+    weekdays: [:tuesday],
+    months: [:february],
+    day: "9",
+    year: "1713",
+    calendars: [:julian],
+    year_starts: [:lady_day],
+  },
+  from: "1710",
+  to: "1719",
+  has_reply: true,
+  reply: HeadingEntry {
+    weekdays: [:monday],
+    months: [:march],
+    day: "[35]",
+    year: "17?4",
+    calendars: [:gregorian],
+    year_starts: [:january],
+  },
+  least: "7",
+  most: "19",
+}
+
+// Gives the heading with that part misread, and then with it left out.
+fn misread(heading: HeadingEntry, part: Part) -> (HeadingEntry, HeadingEntry) {
+  var wrong = copy heading, blank = copy heading
+  match part {
+    :weekday => (wrong.weekdays, blank.weekdays) = ([:friday], [])
+    :day => (wrong.day, blank.day) = ("8", "")
+    :month => (wrong.months, blank.months) = ([:july], [])
+    :year => (wrong.year, blank.year) = ("1718", "")
+    :calendar => (wrong.calendars, blank.calendars) = ([heading.calendars[0].other()], [])
+    :year_start => {
+      wrong.year_starts = if heading.year_starts == [:january] { [:lady_day] } else { [:january] }
+      blank.year_starts = []
+    }
+  }
+
+  (wrong, blank)
+}
+
+// The address holds the whole form, so it shows that nothing else was changed.
+fn expect_mended(wrong: Entry, offer: Str, mended: Entry) {
+  tab = open_tab(link_to(wrong))
+  tab.click("Show 1 date: {offer}")
+  expect tab.texts(css(".row-link")) == ["Tue 20 Feb 1714"]
+  expect tab.address() == open_tab(link_to(mended)).address()
+}
+
+table offer_for(part: Part) -> Str {
+  :weekday    => "Doubt the SHEET's weekday"
+  :day        => "Doubt the SHEET's day of the month"
+  :month      => "Doubt the SHEET's month"
+  :year       => "Doubt the SHEET's written year"
+  :calendar   => "Allow the SHEET either calendar"
+  :year_start => "Allow the SHEET any start of the year"
+}
+
+test "whichever part of the letter was misread, its offer brings back the true date" {
+  part = each(Part.all)
+  (wrong, blank) = misread(sound_entry.letter, part)
+  expect_mended(
+    Entry { ..sound_entry, letter: wrong },
+    offer_for(part).replace("SHEET", "letter"),
+    Entry { ..sound_entry, letter: blank },
+  )
+}
+
+test "whichever part of the reply was misread, its offer does too, as does setting the reply aside" {
+  part = each(Part.all)
+  (wrong, blank) = misread(sound_entry.reply, part)
+  entry = Entry { ..sound_entry, reply: wrong }
+  expect_mended(entry, offer_for(part).replace("SHEET", "reply"), Entry { ..entry, reply: blank })
+  expect_mended(entry, "Set the reply aside", Entry { ..entry, has_reply: false })
+}
+
+test "whichever limit was too tight, its offer moves it just as far as the true date" {
+  entry = sound_entry
+  expect_mended(Entry { ..entry, from: "1717" }, "Start the range in 1714", Entry {
+    ..entry,
+    from: "1714",
+  })
+
+  expect_mended(Entry { ..entry, to: "1713" }, "End the range in 1714", Entry {
+    ..entry,
+    to: "1714",
+  })
+
+  expect_mended(Entry { ..entry, least: "14" }, "Allow a delay as short as 13 days", Entry {
+    ..entry,
+    least: "13",
+  })
+
+  expect_mended(Entry { ..entry, most: "7" }, "Allow a delay as long as 13 days", Entry {
+    ..entry,
+    most: "13",
+  })
 }
