@@ -1,4 +1,6 @@
 import test_tabs { css, open_tab }
+import ./almanac { Case, Dating, Era, Finding }
+import ./helpers { link_to }
 
 with test_tabs
 
@@ -51,4 +53,48 @@ test "a day is read only in the calendars that put it inside the range" {
   tab.click("1 January as today")
   expect tab.texts(css(".written"))[9..12]
     == ["10 Jan 1700 Gregorian", "1 Jan 1700 Julian", "11 Jan 1700 Gregorian"]
+}
+
+fn as_written(finding: Finding) -> Text {
+  date = finding.leaf.date
+  months = ["Jan", "Feb", "Mar", "Apr", "May", "Jun", "Jul", "Aug", "Sep", "Oct", "Nov", "Dec"]
+  var years = List<Text>()
+  for (_, year) in finding.years {
+    if not years.has("{year}") { years.push("{year}") }
+  }
+
+  calendar = if finding.leaf.calendar == :julian { "Julian" } else { "Gregorian" }
+  "{date.day} {months[Int(date.month)]} {either(years)} {calendar}"
+}
+
+test "the pages together have each of the almanac's dates once, whatever their size" {
+  (era, page_size) =
+    each((Era.earliest, 10), (Era.reform, 25), (Era.parting, 50), (Era.latest, 100))
+  illegible = Dating {
+    weekdays: [],
+    months: [],
+    day: :lost,
+    year: none,
+    calendars: [],
+    year_starts: [],
+  }
+
+  case = Case {
+    era,
+    letter: Dating { ..illegible, day: :twenties },
+    reply: Dating { ..illegible, weekdays: [:monday] },
+    least: 3,
+    slack: 5,
+  }
+
+  tab = open_tab(link_to(case.entry()))
+  tab.type("Rows per page", "{page_size}")
+  var listed = tab.texts(css(".written"))
+  expect tab.count(css(".row-link")) == page_size
+  while not tab.is_disabled("Next page") {
+    tab.click("Next page")
+    listed += tab.texts(css(".written"))
+  }
+
+  expect listed == case.findings().map(as_written)
 }

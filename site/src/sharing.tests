@@ -26,3 +26,20 @@ test "a link that was cut short says so" {
   expect tab.is_visible("That link's clues couldn't be read, so this is an example.")
   expect tab.is_visible("15 dates fit") and tab.address() == "/"
 }
+
+test "whatever is typed comes back from the address as it was" {
+  tab = open_tab("/")
+  for typed in ["1+7", "%31", "100%", " ?9 ", `"\`, "a&clues=b", "1713/4", "é𝟙"] {
+    tab.type("Day", typed)
+    tab.reload()
+    expect tab.value("Day") == typed
+  }
+}
+
+test "going back to the opening clues takes the others out of the address" {
+  tab = open_tab("/")
+  tab.click("Thu")
+  tab.click("Thu")
+  tab.reload()
+  expect not tab.is_checked("Thu") and tab.address() == "/"
+}

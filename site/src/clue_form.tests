@@ -1,0 +1,54 @@
+// The proofs begin at an Entry, so these check that each box means what its label says.
+import test_tabs { BrowserTab, css, open_tab }
+import ./helpers { link_to }
+
+with test_tabs
+
+fn open_letter(letter: HeadingEntry) -> BrowserTab {
+  open_tab(link_to(Entry { letter, from: "1499", to: "1500" }))
+}
+
+test "each weekday's box finds that weekday" {
+  // Julian 1500 began on a Wednesday.
+  tab = open_letter(HeadingEntry {
+    months: [:january],
+    day: "[1234567]",
+    year: "1500",
+    year_starts: [:january],
+  })
+
+  for i, name in ["Wednesday", "Thursday", "Friday", "Saturday", "Sunday", "Monday", "Tuesday"] {
+    tab.click(name.first_bytes(3))
+    expect tab.texts(css("cite")) == ["{name}, {i + 1} January 1500 O.S."]
+    tab.click(name.first_bytes(3))
+  }
+}
+
+test "each month's box finds that month" {
+  tab = open_letter(HeadingEntry { day: "1", year: "1500", year_starts: [:january] })
+  for name in [
+    "January", "February", "March", "April", "May", "June", "July", "August", "September",
+    "October", "November", "December",
+  ] {
+    tab.click(name.first_bytes(3))
+    expect tab.texts(css("#working h3")) == ["1 {name} 1500, Julian"]
+    tab.click(name.first_bytes(3))
+  }
+}
+
+test "each start's box begins the year on the day that it names" {
+  tab = open_letter(HeadingEntry { day: "[012][159]", year: "1500" })
+  for (label, first) in [
+    ("1 January as today", "1 January 1500"),
+    ("25 March England, Florence", "25 March 1500"),
+    ("1 March Venice", "1 March 1500"),
+    ("Easter France", "19 April 1500"),
+    ("25 December German lands", "25 December 1499"),
+    ("1 September southern Italy", "1 September 1499"),
+    ("25 March before Pisa", "25 March 1499"),
+  ] {
+    tab.click(label)
+    expect tab.texts(css("#working h3")) == ["{first}, Julian"]
+    tab.click(label)
+  }
+}
