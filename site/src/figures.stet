@@ -116,12 +116,6 @@ proof fn reads_back(places: [Figure]) {
 proof fn reads_one_back(figure: Figure, rest: [u8]) {
   require (notation(figure) + rest).size <= Size.max_items()
   claim if notated(rest) is some(more) { notated(notation(figure) + rest) == some([figure] + more) }
-
-  if figure is :one_of(digits) {
-    readings = digits.map(digit => u8(digit + '0'))
-    prove any_of(readings) == some(figure)
-    cut_join(readings, ']', rest)
-  }
 }
 
 fn Figure.typed(self) -> Text {

@@ -47,7 +47,13 @@ pub fn remedies(clues: Clues) -> List<Remedy> {
   claim never panics except ["deep recursion"]
 
   var found = List<Remedy>()
-  for clue in every_clue {
+  for at, clue in every_clue {
+    // The proof is found without this, but slowly.
+    invariant every other: Clue {
+      (any remedy in found { remedy.clue == other })
+        == (every_clue[..at].has(other) and could_help(clues, other))
+    }
+
     if remedy_for(clues, clue) is some(remedy) { found.push(remedy) }
   }
 
@@ -91,6 +97,8 @@ spec fn has_date(clues: Clues) -> Bool {
 }
 
 spec fn could_help(clues: Clues, clue: Clue) -> Bool {
+  opaque
+
   any looser: Clues { relaxes(clues, clue, looser) and has_date(looser) }
 }
 

@@ -22,21 +22,18 @@ pub fn marks(clues: Clues, calendar: Calendar, days: [Day]) -> List<Mark> {
   first = clues.years.first_day()
   length = clues.years.last_day() - first + 1
   var found = List<Mark>()
-  for at, day in days {
-    invariant days_under(found) == days[..at].filter(other => clues.reads_as(calendar, other))
-
+  for day in days {
     if not clues.reads_as(calendar, day) { continue }
     slot = (day - first) * slots / length
     if found.last()?.slot != slot {
       found.push(Mark { slot, at: place_of(clues.years, day), days: [] })
     }
 
+    // Adding to the last mark adds to the end of the row.
     spec before = found
     prove days_under(before) == days_under(before[..before.size - 1]) + before[before.size - 1].days
     found[found.size - 1].days.push(day)
     prove identical(found[..found.size - 1], before[..before.size - 1])
-    prove days_under(found) == days_under(found[..found.size - 1]) + found[found.size - 1].days
-    prove days_under(found) == days_under(before) + [day]
   }
 
   found
