@@ -130,7 +130,7 @@ pub fn Figures.is_blank(self) -> Bool { @places.is_empty() }
 
 pub fn Figures.allow(self, number: Int) -> Bool {
   claim if number >= 1 {
-    result == (@is_blank() or lines_up(@places, "{number}".bytes))
+    result == (@places.size == 0 or lines_up(@places, "{number}".bytes))
   }
 
   @is_blank() or spell(@places, number)
