@@ -27,12 +27,26 @@ letters to try.
 
 **Every date in the range that fits the clues is listed, and no others.**
 
-- Proved: the search gives just the days that fit the letter and any reply, earliest first and each
-  once. "Fits" is defined by `fits` in clues.stet. A partly legible number matches just those whose
-  figures line up with it. A writer's year goes up by one on their new year's day, and on no other.
-  Easter is a Sunday from 22 March to 25 April.
-- Only tested: reading the form and the address, which day and number each custom gives its new
-  year, and which Sunday is Easter.
+- Proved, from what's in the form to the dates that are handed to the views:
+  - A form is read as just the clues that it says, and is accepted whenever it says some.
+    `Entry.says` in entry.stet defines that, and `notated` in figures.stet defines `?` and `[17]`.
+  - A partly legible number matches just those whose figures line up with it.
+  - The search gives just the days that fit the letter and any reply, earliest first and each once.
+    "Fits" is defined by `fits` in clues.stet.
+  - Each of those days has a reading, and has one in just the calendars in which the letter fits. A
+    reading has just the written years that fit, each with just the starts of the year that give it.
+    A day's replies are just those that fit within the delay.
+  - Each day is under one mark of the timeline for each calendar that it has a reading in.
+  - Each custom puts the year on a date that `year_by_custom` in year_start.stet gives. It goes up
+    by one on the writer's new year's day, and on no other.
+  - Easter is the first Sunday after the Church's spring full moon, by Dionysius's table in the
+    Julian calendar and by the epacts in the Gregorian. It's from 22 March to 25 April.
+- Only tested: that those definitions agree with history and with the rules below. Every Easter up
+  to 2105, from Julian 500 and Gregorian 1583, is compared with Python's dateutil. Generated forms
+  are compared with an almanac that's written out a day at a time, for four spans of two years, with
+  every start of the year, and with and without a reply.
+- Only tested: that each box and field sets the clue on its label, the advice for a mistake, keeping
+  the clues in the address, and that the pages of the list have every date between them.
 
 **Converting between calendars and back gives the same day, and the weekday never changes.**
 
@@ -43,12 +57,21 @@ letters to try.
 
 **When nothing fits, the page shows which single clue could be relaxed.**
 
-- Proved: a clue is offered exactly when relaxing it would let some date fit. Each offer has at
-  least one date, and has just those that would then fit. Relaxing never loses a date.
-- Only tested: that relaxing a clue gives up that clue and no other, that a range or a delay is
-  stretched no further than it needs, and that taking an offer fills in the form to match.
+- Proved: a clue is offered exactly when some way of relaxing it would let a date fit, within the
+  years and delays that the page allows. An offer gives up that clue, or moves that limit outward,
+  and leaves every other as it was, as `relaxes` in relax.stet defines. A range or a delay is
+  stretched no further than it needs. Each offer has at least one date, and has just those that
+  would then fit. Relaxing never loses a date.
+- Proved: a form that's filled in from an offer reads as that offer's clues, and still holds a reply
+  that was set aside.
+- Only tested: that offers appear just when nothing fits, each once, and that each one's words and
+  button belong to its clue. All seventeen kinds are taken on the page.
 
-All that's drawn is only tested: the list, the timeline, the letter's picture and the explanations.
+**Where the proofs stop.** All that's drawn is only tested: the list, where the timeline puts its
+marks, the letter's picture, the explanations and the citation. Reading the form, the search, a
+letter's readings and the offers are proved to finish without a panic, given memory and stack
+enough, though not in any set time. Elsewhere a proof covers the calls that return, and an index or a
+sum that isn't proved safe is checked at run time.
 
 ## What the brief left open
 
@@ -56,6 +79,7 @@ All that's drawn is only tested: the list, the timeline, the letter's picture an
   *as written* follows the writer's own new year, so an English "February 1713" is in 1714.
 - A range lies within 500 to 2100, and a delay within 0 to 1,500 days. Both include their ends. The
   delay runs from the writing of the letter to the writing of the reply, which may be after the range.
+- A written year has to be able to read as one from 499 to 2101, on a reply too.
 - Nobody is taken to have written a Gregorian date before 15 October 1582. "In our calendar" carries
   the Gregorian back for earlier days. A Julian date is allowed in any year.
 - A day that fits in both calendars is listed once, with both readings.
@@ -77,6 +101,8 @@ It's in site/src, and the rules have no vars or views.
 | Finding dates | scan, search, relax |
 | Working out what to show | reading, day_count, dateline, citation, timeline_layout, wording |
 | State and views | app, sharing, clue_form, findings, papers, timeline, date_list, working, remedy_list |
+
+The slow model is in almanac.tests, and dateutil's Easters are in golden/.
 
 The page uses Stet's look, data_table, tabs, menus, toasts, tooltips and icons. It leaves out three
 parts that might have fitted:
