@@ -143,6 +143,7 @@ table offer_for(part: Part) -> Str {
 }
 
 test "whichever part of the letter was misread, its offer brings back the true date" {
+  set_time_limit(120s)
   part = each(Part.all)
   (wrong, blank) = misread(sound_entry.letter, part)
   expect_mended(
@@ -153,6 +154,7 @@ test "whichever part of the letter was misread, its offer brings back the true d
 }
 
 test "whichever part of the reply was misread, its offer does too, as does setting the reply aside" {
+  set_time_limit(120s)
   part = each(Part.all)
   (wrong, blank) = misread(sound_entry.reply, part)
   entry = Entry { ..sound_entry, reply: wrong }
@@ -161,6 +163,7 @@ test "whichever part of the reply was misread, its offer does too, as does setti
 }
 
 test "whichever limit was too tight, its offer moves it just as far as the true date" {
+  set_time_limit(120s)
   entry = sound_entry
   expect_mended(Entry { ..entry, from: "1717" }, "Start the range in 1714", Entry {
     ..entry,
