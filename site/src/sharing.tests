@@ -43,3 +43,17 @@ test "going back to the opening clues takes the others out of the address" {
   tab.reload()
   expect not tab.is_checked("Thu") and tab.address() == "/"
 }
+
+test "her own clues can be had back after she has looked at two examples" {
+  tab = open_tab("/")
+  tab.type("Year as written", "17[38]4")
+  for title in ["Washington's birthday", "The date that came twice"] {
+    tab.click("Examples")
+    tab.click(title)
+  }
+
+  tab.back()
+  expect tab.value("Year as written") == "1731"
+  tab.back()
+  expect tab.value("Year as written") == "17[38]4" and tab.is_checked("Tue")
+}
