@@ -1,4 +1,5 @@
-import test_tabs { css, open_tab }
+import test_tabs { BrowserTab, css, open_tab, wait }
+import ./examples { examples }
 
 with test_tabs
 
@@ -56,4 +57,71 @@ test "her own clues can be had back after she has looked at two examples" {
   expect tab.value("Year as written") == "1731"
   tab.back()
   expect tab.value("Year as written") == "17[38]4" and tab.is_checked("Tue")
+}
+
+type DayOfMonth = Int where 1 <= it <= 31
+type ExampleNumber = Int where 0 <= it < examples.size
+type Button = example(ExampleNumber) | new_letter | offer | undo
+type Move = type_day(DayOfMonth) | tick_weekday | look_away | reload | press(Button)
+type Visit = List<Move> where it.size <= 8
+
+fn form_on(tab: BrowserTab) -> List<Text> {
+  typed = ["Day", "Year as written", "From year", "To year"].map(field => tab.value(field))
+  typed + tab.texts(css("label:has(:checked), .dateline, #verdict"))
+}
+
+// This uses the keyboard, since the router can join steps that no press of the pointer divides.
+fn press(tab: BrowserTab, button: Button) {
+  first_offer = css("#remedies li:first-child button")
+  match button {
+    :example(number) => {
+      tab.press_in("Examples", "enter")
+      tab.press_in(examples[number].title, "enter")
+    }
+    :new_letter => tab.press_in("New letter", "enter")
+    :offer => if tab.is_visible(first_offer) { tab.press_in(first_offer, "enter") }
+    :undo => if tab.is_visible("Undo") { tab.press_in("Undo", "enter") }
+  }
+}
+
+fn expect_nothing_lost(moves: [Move]) {
+  tab = open_tab("/")
+  var replaced = List<List<Text>>()
+  for move in moves {
+    match move {
+      :type_day(day) => tab.type("Day", "{day}")
+      :tick_weekday => tab.press_in("Thu", "space")
+      :look_away => wait(1m)
+      :reload => tab.reload()
+      :press(button) => {
+        (before, address) = (form_on(tab), tab.address())
+        press(tab, button)
+        if tab.address() != address { replaced.push(before) }
+      }
+    }
+  }
+
+  latest = form_on(tab)
+  for form in reverse replaced {
+    tab.back()
+
+    // An Undo that was left over would now replace the wrong clues.
+    expect form_on(tab) == form and not tab.is_visible("Undo")
+  }
+
+  for _ in replaced { tab.forward() }
+  expect form_on(tab) == latest
+}
+
+test "Back brings back every form that a button replaced, whatever came between" (visit: Visit) {
+  set_time_limit(120s)
+  expect_nothing_lost(visit)
+}
+
+test "that holds for a visit with every kind of move" {
+  set_time_limit(120s)
+  expect_nothing_lost([
+    :type_day(30), :press(:offer), :press(:undo), :tick_weekday, :press(:new_letter), :look_away,
+    :type_day(4), :press(:example(3)), :reload, :press(:example(0)), :press(:example(1)),
+  ])
 }
