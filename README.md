@@ -21,7 +21,8 @@ with no server. It's written in Stet, whose pages are experimental.
 5. If nothing fits, the page lists each single clue that could give way, and what would then fit.
 
 The clues are kept in the address, so a bookmark or a link brings them back. **Examples** has six
-letters to try.
+letters to try. When an example, an offer or **New letter** replaces the clues, the browser's Back
+button brings back the ones that were there.
 
 ## The rules, and how they're kept
 

@@ -1,15 +1,16 @@
 import icons { Icon }
+import router
 import widgets/menus
 import widgets/toasts
 import widgets/tooltips
 import ./clue_form { ClueForm, Sheet, Unfinished }
 import ./clues { Clues }
 import ./entry { Entry }
-import ./examples { examples, opening_entry }
+import ./examples { examples }
 import ./findings { Findings }
 import ./sharing
 
-var entry = sharing.linked_entry() else opening_entry
+var entry = sharing.entry_in_address()
 var sheet = Sheet.letter
 
 live clues: Clues? = some(@entry.clues()) catch _ { none }
@@ -25,18 +26,35 @@ task follow_entry {
     )
   }
 
-  if @entry == opening_entry { sharing.clear_address() } else { sharing.keep_in_address(@entry) }
+  sharing.keep_in_address(@entry)
+}
+
+task follow_history {
+  restart on router.url
+
+  if router.arrival == :back_forward {
+    offer_undo.stop()
+    @entry = sharing.entry_in_address()
+  }
 }
 
 // A second press changes nothing, and so leaves the first one's Undo in place.
 fn replace_entry(next: Entry, notice: Str) {
-  if next != @entry { offer_undo(replace(edit @entry, next), notice) }
+  if next == @entry { return }
+  offer_undo(@entry, notice)
+  step_to(next)
+}
+
+// Whatever replaces the whole form goes through this, so that Back can undo it.
+fn step_to(next: Entry) {
+  sharing.step_to(next)
+  @entry = next
 }
 
 action offer_undo(before: Entry, notice: Text) {
   restart if running
 
-  if await toasts.show_with_button(notice, "Undo") { @entry = before }
+  if await toasts.show_with_button(notice, "Undo") { step_to(before) }
 }
 
 fn open_letter(next: Entry, notice: Str) {
