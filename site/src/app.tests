@@ -1,4 +1,6 @@
 import test_tabs { css, open_tab, role }
+import ./entry { HeadingEntry }
+import ./helpers { link_to }
 
 with test_tabs
 
@@ -78,6 +80,23 @@ test "the widest range can be searched, with or without a date that fits" {
   expect tab.count(css(verdict)) == 1
   tab.click("Jul")
   expect tab.is_visible("Allow a delay as long as 139 days")
+}
+
+// This has no more than the usual time, since being prompt is what it tests.
+test "the page keeps up with typing when a letter and its reply show only their years" {
+  tab = open_tab(link_to(Entry {
+    letter: HeadingEntry { year: "1713" },
+    from: "500",
+    to: "2100",
+    has_reply: true,
+    reply: HeadingEntry { year: "1717" },
+  }))
+
+  tab.click("The reply")
+  for typed in ["7", "71"] {
+    tab.type("Longest delay", typed)
+    expect tab.is_visible("Allow a delay as long as 718 days")
+  }
 }
 
 test "New letter can be undone, even if it's pressed twice" {
