@@ -1,5 +1,5 @@
 // Lists the days on which a heading could have been written, in one calendar at a time.
-import ./calendar { Calendar, Day }
+import ./calendar { Calendar, Date, Day }
 import ./clues { Heading, allows, could_write }
 
 // Earliest first, with no day twice.
@@ -17,6 +17,9 @@ pub fn scan(heading: Heading, calendar: Calendar, first: Day, last: Day) -> List
   }
 
   claim ascends(result)
+
+  // No time goes on a day that its month or its year rules out.
+  claim before Heading.fits_in(_, _, day) { is_worth_trying(heading, calendar.date_of(day)) }
 
   var days = List<Day>()
   var next: Int = first
@@ -52,6 +55,12 @@ pub fn scan(heading: Heading, calendar: Calendar, first: Day, last: Day) -> List
   }
 
   days
+}
+
+spec fn is_worth_trying(heading: Heading, date: Date) -> Bool {
+  allows(heading.months, date.month) and any written: Int {
+    -1 <= written - date.year <= 1 and heading.year.allow(written)
+  }
 }
 
 // A day that's in both lists is kept once.
