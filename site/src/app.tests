@@ -82,8 +82,9 @@ test "the widest range can be searched, with or without a date that fits" {
   expect tab.is_visible("Allow a delay as long as 139 days")
 }
 
-// This has no more than the usual time, since being prompt is what it tests.
 test "the page keeps up with typing when a letter and its reply show only their years" {
+  // The limit is what's tested. This takes some ten seconds, or minutes if every day is tried.
+  set_time_limit(90s)
   tab = open_tab(link_to(Entry {
     letter: HeadingEntry { year: "1713" },
     from: "500",

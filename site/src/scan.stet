@@ -1,6 +1,7 @@
 // Lists the days on which a heading could have been written, in one calendar at a time.
 import ./calendar { Calendar, Date, Day }
 import ./clues { Heading, allows, could_write }
+import ./figures { Figures }
 
 // Earliest first, with no day twice.
 pub spec fn ascends(days: [Day]) -> Bool {
@@ -10,7 +11,7 @@ pub spec fn ascends(days: [Day]) -> Bool {
 }
 
 // Finding remedies takes dozens of scans, so this goes a month at a time, and passes over a wrong
-// month without looking at its days.
+// month or year without looking at its days.
 pub fn scan(heading: Heading, calendar: Calendar, first: Day, last: Day) -> List<Day> {
   claim every day: Day {
     result.has(day) == (first <= day <= last and could_write(heading, calendar, day))
@@ -30,6 +31,11 @@ pub fn scan(heading: Heading, calendar: Calendar, first: Day, last: Day) -> List
     }
 
     date = calendar.date_of(next)
+    if not could_be_written(heading.year, date.year) {
+      next = calendar.days_before_year(date.year + 1) + 1
+      continue
+    }
+
     month_end = next - date.day + calendar.month_length(date.year, date.month)
     prove every day: Day {
       if next <= day <= month_end {
@@ -55,6 +61,11 @@ pub fn scan(heading: Heading, calendar: Calendar, first: Day, last: Day) -> List
   }
 
   days
+}
+
+// The writer's year can be one more or one less than ours.
+fn could_be_written(figures: Figures, year: Int) -> Bool {
+  figures.allow(year) or figures.allow(year - 1) or figures.allow(year + 1)
 }
 
 spec fn is_worth_trying(heading: Heading, date: Date) -> Bool {
