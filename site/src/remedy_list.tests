@@ -185,3 +185,10 @@ test "whichever limit was too tight, its offer moves it just as far as the true 
     most: "13",
   })
 }
+
+test "an offer to doubt the written year says what the writer would have put" {
+  letter = HeadingEntry { ..sound_entry.letter, year: "1714" }
+  tab = open_tab(link_to(Entry { letter, from: "1710", to: "1716" }))
+  expect tab.texts(css("#remedies li:nth-child(3) :is(h3, p)"))
+    == ["Doubt the letter's written year", "Tuesday, 9 February 1714 (Julian, written 1713)"]
+}
