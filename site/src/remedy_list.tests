@@ -1,6 +1,10 @@
 import test_tabs { BrowserTab, css, open_tab }
+import ./almanac { almanacs }
+import ./clues { Delay, Heading, Reply, Years }
 import ./entry { Entry, HeadingEntry }
 import ./helpers { link_to }
+import ./relax { Clue }
+import ./year_start { YearStart }
 
 with test_tabs
 
@@ -191,4 +195,37 @@ test "an offer to doubt the written year says what the writer would have put" {
   tab = open_tab(link_to(Entry { letter, from: "1710", to: "1716" }))
   expect tab.texts(css("#remedies li:nth-child(3) :is(h3, p)"))
     == ["Doubt the letter's written year", "Tuesday, 9 February 1714 (Julian, written 1713)"]
+}
+
+const leaves = almanacs(1699, 1700)
+type LeafNumber = Int where 0 <= it < leaves.size
+
+test "an offer's date says what the doubted clue would have been" (
+  number: LeafNumber,
+  start: YearStart,
+  is_on_reply: Bool,
+) {
+  leaf = leaves[number]
+  heading = Heading { calendars: [leaf.calendar], year_starts: [start] }
+  clues = Clues {
+    heading,
+    years: Years { from: 1699, to: 1700 },
+    reply: if is_on_reply { Reply { heading, delay: Delay { least: 0, most: 0 } } } else { none },
+  }
+
+  for part in Part.all {
+    truth = match part {
+      :weekday => leaf.weekday.label
+      :day => ", {leaf.date.day} "
+      :month => leaf.date.month.label
+      :year => "{leaf.written[Int(start)]}"
+      :calendar => leaf.calendar.label
+      :year_start => start.label
+    }
+
+    clue = if is_on_reply { Clue.reply(part) } else { Clue.letter(part) }
+    words = outcome(Remedy { clue, clues, days: [leaf.day] }, leaf.day)
+    (of_letter, of_reply) = words.cut_text("answered on")
+    expect (of_reply else of_letter).contains(truth)
+  }
 }
