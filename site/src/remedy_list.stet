@@ -73,24 +73,30 @@ fn doubt(part: Part, sheet: Str) -> Text {
 
 // Says what the doubted clue would have to have been.
 fn outcome(remedy: Remedy, day: Day) -> Text {
-  letter = describe(
-    day,
-    letter_readings(remedy.clues, day),
-    names_start: remedy.clue == :letter(:year_start),
-  )
+  in_letter = if remedy.clue is :letter(part) { some(part) } else { none }
+  letter = describe(day, letter_readings(remedy.clues, day), in_letter)
   reply = remedy.clues.reply else return letter
   later = answers(remedy.clues, day).first() else panic("a day that fits has an answer")
-  answer =
-    describe(later, readings(reply.heading, later), names_start: remedy.clue == :reply(:year_start))
-  "{letter}, answered on {answer}"
+  in_reply = if remedy.clue is :reply(part) { some(part) } else { none }
+  "{letter}, answered on {describe(later, readings(reply.heading, later), in_reply)}"
 }
 
-fn describe(day: Day, ways: [Reading], names_start: Bool = false) -> Text {
+fn describe(day: Day, ways: [Reading], doubted: Part?) -> Text {
   dates = ways.map(reading => {
-    starts = reading.years.flat_map(year => year.starts.map(start => "{start.label}"))
-    start = if names_start { ", year from {either(starts)}" } else { "" }
-    "{date_text(reading.date)} ({reading.calendar.label}{start})"
+    "{date_text(reading.date)} ({reading.calendar.label}{year_note(reading, doubted)})"
   })
 
   "{weekday_of(day).label}, {either(dates)}"
+}
+
+// A date has the historians' year, which shows neither the writer's own nor when that began.
+fn year_note(reading: Reading, doubted: Part?) -> Text {
+  match doubted {
+    some(:year) => ", written {either(reading.years.map(year => "{year.number}"))}"
+    some(:year_start) => {
+      starts = reading.years.flat_map(year => year.starts.map(start => "{start.label}"))
+      ", year from {either(starts)}"
+    }
+    else => ""
+  }
 }
