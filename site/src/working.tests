@@ -77,3 +77,11 @@ test "a leap day is named only once it has passed, and a year can turn early" {
   expect tab.texts(css(".sum dd")) == ["1,721,423", "620,135", "424", "91", "9", "2,342,082"]
   expect tab.is_visible("If the year began on the 25 March before ours, it was already 1701.")
 }
+
+test "the Julian leap day of 1700 is eleven days from its Gregorian date" {
+  tab = open_tab("/")
+  tab.click("Tue")
+  tab.type("Day", "29")
+  expect tab.texts(css(".conversion-step p"))
+    == ["The Gregorian calendar was 11 days ahead, and called the same Thursday 11 March 1700."]
+}
