@@ -29,5 +29,10 @@ pub fn day_count(calendar: Calendar, day: Day) -> List<Line> {
 
 // How many days the Julian calendar is behind. It slips a day at each 29 February that's its alone.
 pub fn calendar_gap(day: Day) -> Int {
+  // Whoever counts that many days on in a Julian almanac comes to the Gregorian date.
+  claim every later: Day {
+    (Calendar.julian.date_of(later) == Calendar.gregorian.date_of(day)) == (later == day + result)
+  }
+
   day - Calendar.gregorian.day_of(Calendar.julian.date_of(day))
 }
