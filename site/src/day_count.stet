@@ -27,12 +27,14 @@ pub fn day_count(calendar: Calendar, day: Day) -> List<Line> {
   lines
 }
 
-// How many days the Julian calendar is behind. It slips a day at each 29 February that's its alone.
+// How many days the Julian calendar is behind. It slips a day when the Gregorian goes from
+// 28 February to 1 March in a year that only the Julian leaps.
 pub fn calendar_gap(day: Day) -> Int {
   // Whoever counts that many days on in a Julian almanac comes to the Gregorian date.
   claim every later: Day {
     (Calendar.julian.date_of(later) == Calendar.gregorian.date_of(day)) == (later == day + result)
   }
 
-  day - Calendar.gregorian.day_of(Calendar.julian.date_of(day))
+  // Every Gregorian date is a Julian one too, but not the other way round.
+  Calendar.julian.day_of(Calendar.gregorian.date_of(day)) - day
 }
