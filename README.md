@@ -9,6 +9,23 @@ with no server. It's written in Stet, whose pages are experimental.
     stet test           # runs the tests, some of them in Chromium
     stet release        # writes the site to site/dist
 
+## Questions for the owner
+
+The brief doesn't settle these. The first three can leave out the true date, with no warning.
+
+1. **May a smudge hide a zero in front?** A day of `?9` in February 1714 gives "Only one date fits",
+   the 19th, though `09` and `[01]9` find the 9th, and `??` leaves out the 1st to the 9th. Letting
+   `?` be a zero would suit writers who put 09, and would add dates for those who never did.
+2. **Should the range be in years as written?** It's in historians' years, and the page doesn't say
+   so. With 1700 to 1750, an English "February 9, 17?0" leaves out the letter that reads 1750, which
+   was written in 1751.
+3. **Should it know Sweden's calendar of 1700 to 1712?** Taken as Julian, such a letter comes out a
+   day late, and the real 30 February 1712 fits nothing.
+4. **Should a reply be allowed a written year up to 2105?** One to a letter of 2100 could be that
+   late, but a year above 2101 is refused, with advice.
+5. **Which Easter should be named for late 1582?** A Gregorian letter is told of "18 April 1582",
+   which is the new rule carried back. Everyone kept the Julian 15 April. No listed date depends on it.
+
 ## Using it
 
 1. Tick each weekday and month that the heading might say, and type its day and year. Write `?` for
@@ -47,13 +64,15 @@ button brings back the ones that were there.
   are compared with an almanac that's written out a day at a time, for four spans of two years, with
   every start of the year, and with and without a reply.
 - Only tested: that each box and field sets the clue on its label, the advice for a mistake, keeping
-  the clues in the address, and that the pages of the list have every date between them.
+  the clues in the address, that Back brings back clues that were replaced, and that the pages of the
+  list have every date between them.
 
 **Converting between calendars and back gives the same day, and the weekday never changes.**
 
 - Proved, for Gregorian years 1 to 9999: a date converts to a date that exists, and comes back the
   same. Both have the same weekday by Zeller's congruence, which shares no arithmetic with the page.
   One day follows another as in an almanac. The lines of the day counting add up to the day's number.
+  Counting the gap between the calendars on from the Julian date gives the Gregorian one.
 - Only tested: that the dates agree with history, as at the changes of 1582 and 1752.
 
 **When nothing fits, the page shows which single clue could be relaxed.**
@@ -66,13 +85,18 @@ button brings back the ones that were there.
 - Proved: a form that's filled in from an offer reads as that offer's clues, and still holds a reply
   that was set aside.
 - Only tested: that offers appear just when nothing fits, each once, and that each one's words and
-  button belong to its clue. All seventeen kinds are taken on the page.
+  button belong to its clue. All seventeen kinds are taken on the page. An offer's dates say what
+  the doubted part of a heading would have been.
 
 **Where the proofs stop.** All that's drawn is only tested: the list, where the timeline puts its
 marks, the letter's picture, the explanations and the citation. Reading the form, the search, a
 letter's readings and the offers are proved to finish without a panic, given memory and stack
 enough, though not in any set time. Elsewhere a proof covers the calls that return, and an index or a
 sum that isn't proved safe is checked at run time.
+
+**Speed.** The search is proved to try no day in a wrong month, or more than a year from any that the
+figures allow. Times are only measured. The page freezes while it finds the offers. In the widest
+range that took a second or two, or five to nine when both headings were nearly blank.
 
 ## What the brief left open
 
@@ -86,6 +110,8 @@ sum that isn't proved safe is checked at run time.
 - A day that fits in both calendars is listed once, with both readings.
 - A `?` is exactly one figure, so `?9` is 19 or 29, and not 9. A zero in front counts only where it's
   typed, so `09` is 9, and `[01]9` is 9 or 19.
+- The gap between the calendars grows on the Gregorian 1 March, so it's 11 days from the Julian
+  19 February 1700.
 - A year that begins at Easter turns on the Sunday, by the Easter of the writer's own calendar.
 - Each end of the range and of the delay counts as one clue, and so does the reply as a whole.
 - The places under the starts of the year are only hints. The page doesn't know when each country
