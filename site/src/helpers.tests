@@ -1,7 +1,7 @@
 import json
 import ./calendar { Calendar, Date, Day, Month }
 import ./clues { Clues, Heading, Years }
-import ./entry { Entry }
+import ./entry { Entry, HeadingEntry }
 import ./figures { Figures }
 
 pub fn julian(day: Int, month: Month, year: Int) -> Day {
@@ -21,5 +21,8 @@ pub fn tuesday_letter() -> Clues {
     years: Years { from: 1700, to: 1729 },
   }
 }
+
+// A Julian heading whose year begins on 1 January.
+pub const old_style = HeadingEntry { calendars: [:julian], year_starts: [:january] }
 
 pub fn link_to(entry: Entry) -> Text { "/?clues={json.encode(entry).percent_encode()}" }
