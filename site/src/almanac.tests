@@ -98,7 +98,9 @@ const almanacs_by_era = Era.all.map(era => almanacs(era.from - 1, era.from + 2))
 pub table Scrawl | typed: Str | days: [Int] {
   lost           | ""         | []
   single         | "?"        | [1, 2, 3, 4, 5, 6, 7, 8, 9]
-  ends_in_five   | "?5"       | [15, 25]
+  ends_in_five   | "?5"       | [5, 15, 25]
+  ends_in_zero   | "?0"       | [10, 20, 30]
+  two_figures    | "??"       | []
   twenties       | "2[459]"   | [24, 25, 29]
   first_or_last  | "[03]1"    | [1, 31]
 }
