@@ -9,23 +9,6 @@ with no server. It's written in Stet, whose pages are experimental.
     stet test           # runs the tests, some of them in Chromium
     stet release        # writes the site to site/dist
 
-## Questions for the owner
-
-The brief doesn't settle these. The first three can leave out the true date, with no warning.
-
-1. **May a smudge hide a zero in front?** A day of `?9` in February 1714 gives "Only one date fits",
-   the 19th, though `09` and `[01]9` find the 9th, and `??` leaves out the 1st to the 9th. Letting
-   `?` be a zero would suit writers who put 09, and would add dates for those who never did.
-2. **Should the range be in years as written?** It's in historians' years, and the page doesn't say
-   so. With 1700 to 1750, an English "February 9, 17?0" leaves out the letter that reads 1750, which
-   was written in 1751.
-3. **Should it know Sweden's calendar of 1700 to 1712?** Taken as Julian, such a letter comes out a
-   day late, and the real 30 February 1712 fits nothing.
-4. **Should a reply be allowed a written year up to 2105?** One to a letter of 2100 could be that
-   late, but a year above 2101 is refused, with advice.
-5. **Which Easter should be named for late 1582?** A Gregorian letter is told of "18 April 1582",
-   which is the new rule carried back. Everyone kept the Julian 15 April. No listed date depends on it.
-
 ## Using it
 
 1. Tick each weekday and month that the heading might say, and type its day and year. Write `?` for
@@ -66,6 +49,11 @@ button brings back the ones that were there.
 - Only tested: that each box and field sets the clue on its label, the advice for a mistake, keeping
   the clues in the address, that Back brings back clues that were replaced, and that the pages of the
   list have every date between them.
+
+**Smudging a figure of a day that fits never loses that date.**
+
+- Proved, for a letter and its reply: put `?` for any figures of the day, and the form is still
+  accepted, and every date that fitted still fits. That includes a zero in front, as in `09`.
 
 **Converting between calendars and back gives the same day, and the weekday never changes.**
 
@@ -108,8 +96,9 @@ range that took a second or two, or five to nine when both headings were nearly 
 - Nobody is taken to have written a Gregorian date before 15 October 1582. "In our calendar" carries
   the Gregorian back for earlier days. A Julian date is allowed in any year.
 - A day that fits in both calendars is listed once, with both readings.
-- A `?` is exactly one figure, so `?9` is 19 or 29, and not 9. A zero in front counts only where it's
-  typed, so `09` is 9, and `[01]9` is 9 or 19.
+- A `?` is exactly one figure. In a day it may be a zero in front, so `?9` is 9, 19 or 29, and the
+  letter's picture shows the 9th as 09. A lone `?` is 1 to 9. In a year it's never a zero in front,
+  so `?998` isn't 998. A typed zero in front counts in both, so `09` is 9, and `[01]9` is 9 or 19.
 - The gap between the calendars grows on the Gregorian 1 March, so it's 11 days from the Julian
   19 February 1700.
 - A year that begins at Easter turns on the Sunday, by the Easter of the writer's own calendar.
@@ -124,7 +113,7 @@ It's in site/src, and the rules have no vars or views.
 | For | Files |
 |-|-|
 | Calendars | calendar, calendar_laws, easter, year_start |
-| Clues | figures, clues, entry, examples |
+| Clues | figures, clues, entry, smudge_laws, examples |
 | Finding dates | scan, search, relax |
 | Working out what to show | reading, day_count, dateline, citation, timeline_layout, wording |
 | State and views | app, sharing, clue_form, findings, papers, timeline, date_list, working, remedy_list |

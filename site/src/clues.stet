@@ -68,9 +68,10 @@ pub spec fn could_write(heading: Heading, calendar: Calendar, day: Day) -> Bool 
     and allows(heading.calendars, calendar)
     and allows(heading.weekdays, weekday_of(day))
     and allows(heading.months, calendar.date_of(day).month)
-    and heading.day.allow(calendar.date_of(day).day)
+    and heading.day.allow(:day, calendar.date_of(day).day)
     and any start: YearStart {
-      allows(heading.year_starts, start) and heading.year.allow(start.written_year(calendar, day))
+      allows(heading.year_starts, start)
+        and heading.year.allow(:year, start.written_year(calendar, day))
     }
 }
 
@@ -81,12 +82,12 @@ pub fn Heading.fits_in(self, calendar: Calendar, day: Day) -> Bool {
   if calendar == :gregorian and day < first_gregorian_day { return false }
 
   date = calendar.date_of(day)
-  if not allows(@months, date.month) or not @day.allow(date.day) { return false }
+  if not allows(@months, date.month) or not @day.allow(:day, date.day) { return false }
   YearStart.all.any(start => @fits_year(start, calendar, day))
 }
 
 pub fn Heading.fits_year(self, start: YearStart, calendar: Calendar, day: Day) -> Bool {
-  allows(@year_starts, start) and @year.allow(start.written_year(calendar, day))
+  allows(@year_starts, start) and @year.allow(:year, start.written_year(calendar, day))
 }
 
 // Whether the letter itself, leaving any reply aside, can be read as `day` in this calendar.

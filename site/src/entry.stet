@@ -4,7 +4,7 @@ import ./calendar { Calendar, Month, Weekday }
 import ./clues {
   Clues, Delay, Heading, Reply, Wait, Year, Years, earliest_year, latest_year, longest_delay,
 }
-import ./figures { Figures, notated, without_idle_zeros }
+import ./figures { Figures, Unit, notated, without_idle_zeros }
 import ./relax { Clue, relaxes }
 import ./year_start { YearStart }
 
@@ -61,13 +61,13 @@ pub spec fn Entry.says(self, clues: Clues) -> Bool {
     }
 }
 
-spec fn HeadingEntry.says(self, heading: Heading) -> Bool {
+pub spec fn HeadingEntry.says(self, heading: Heading) -> Bool {
   heading.weekdays == @weekdays
     and heading.months == @months
     and says_figures(@day, heading.day)
-    and could_be_between(heading.day, 1, 31)
+    and could_be_between(heading.day, :day, 1, 31)
     and says_figures(@year, heading.year)
-    and could_be_between(heading.year, 499, 2101)
+    and could_be_between(heading.year, :year, 499, 2101)
     and heading.calendars == @calendars
     and heading.year_starts == @year_starts
 }
@@ -78,8 +78,8 @@ spec fn says_figures(typed: Str, figures: Figures) -> Bool {
   notated(typed.trim().bytes) is some(places) and figures.places == without_idle_zeros(places)
 }
 
-spec fn could_be_between(figures: Figures, least: Int, most: Int) -> Bool {
-  any number: Int { least <= number <= most and figures.allow(number) }
+spec fn could_be_between(figures: Figures, unit: Unit, least: Int, most: Int) -> Bool {
+  any number: Int { least <= number <= most and figures.allow(unit, number) }
 }
 
 pub fn HeadingEntry.heading(self) -> Heading {
@@ -99,7 +99,7 @@ pub fn HeadingEntry.heading(self) -> Heading {
 }
 
 pub fn HeadingEntry.day_figures(self) -> Figures {
-  figures_between(@day, 1, 31)
+  figures_between(@day, :day, 1, 31)
     else fail Mistake { advice: "Give a day from 1 to 31, such as 9, 1? or 2[38]." }
 }
 
@@ -109,24 +109,26 @@ pub fn HeadingEntry.year_figures(self) -> Figures {
   }
 
   // The writer's year can be one more or one less than ours.
-  figures_between(@year, earliest_year - 1, latest_year + 1) else fail Mistake {
+  figures_between(@year, :year, earliest_year - 1, latest_year + 1) else fail Mistake {
     advice: "Give a year from {earliest_year} to {latest_year}, with a ? for each lost figure, such as ??14.",
   }
 }
 
 // Returns none unless the figures could be some number from `least` to `most`.
-fn figures_between(typed: Str, least: Int, most: Int) -> Figures? {
+fn figures_between(typed: Str, unit: Unit, least: Int, most: Int) -> Figures? {
   claim if result is some(figures) {
-    says_figures(typed, figures) and could_be_between(figures, least, most)
+    says_figures(typed, figures) and could_be_between(figures, unit, least, most)
   }
 
   claim every figures: Figures {
-    if says_figures(typed, figures) and could_be_between(figures, least, most) { result == figures }
+    if says_figures(typed, figures) and could_be_between(figures, unit, least, most) {
+      result == figures
+    }
   }
 
   figures = try Figures.read(typed)
   for number in least..=most {
-    if figures.allow(number) { return figures }
+    if figures.allow(unit, number) { return figures }
   }
 
   none
@@ -179,7 +181,7 @@ pub fn Entry.fill(edit self, clues: Clues) {
 }
 
 fn entry_for(heading: Heading) -> HeadingEntry {
-  claim if can_be_typed(heading.day, 1, 31) and can_be_typed(heading.year, 499, 2101) {
+  claim if can_be_typed(heading.day, :day, 1, 31) and can_be_typed(heading.year, :year, 499, 2101) {
     result.says(heading)
   }
 
@@ -193,6 +195,7 @@ fn entry_for(heading: Heading) -> HeadingEntry {
   }
 }
 
-spec fn can_be_typed(figures: Figures, least: Int, most: Int) -> Bool {
-  figures.places == without_idle_zeros(figures.places) and could_be_between(figures, least, most)
+spec fn can_be_typed(figures: Figures, unit: Unit, least: Int, most: Int) -> Bool {
+  figures.places == without_idle_zeros(figures.places)
+    and could_be_between(figures, unit, least, most)
 }

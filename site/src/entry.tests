@@ -12,10 +12,15 @@ test "a form reads as its clues" {
 }
 
 test "a day or a year that can't be one is refused" {
-  day = each("0", "32", "4?", "???", "9th")
+  day = each("0", "32", "4?", "1??", "?00", "9th")
   expect advice_on(Entry { letter: HeadingEntry { day } }).starts_with("Give a day")
   year = each("14", "17?", "2102", "17?44", "MDCC")
   expect advice_on(Entry { letter: HeadingEntry { year } }).starts_with("Give a year")
+}
+
+test "a day that's accepted is still accepted with its zeros smudged" {
+  day = each("009", "?09", "??9", "???")
+  expect advice_on(Entry { letter: HeadingEntry { day } }) == ""
 }
 
 test "a range needs two years, in order" {

@@ -8,6 +8,9 @@ pub type Digit = Int where 0 <= it <= 9
 // With no figures at all, not even the number's length is known.
 pub data Figures { places: List<Figure> = [] }
 
+// What a number counts. A writer might put 09 for a day, but nobody wrote 0998 for a year.
+pub type Unit = day | year
+
 // Reads digits, a ? for each smudged one, and brackets round the readings of a doubtful one.
 pub fn Figures.read(typed: Str) -> Figures? {
   claim (result is none) == (notated(typed.trim().bytes) is none)
@@ -128,34 +131,35 @@ fn Figure.typed(self) -> Text {
 
 pub fn Figures.is_blank(self) -> Bool { @places.is_empty() }
 
-pub fn Figures.allow(self, number: Int) -> Bool {
+pub fn Figures.allow(self, unit: Unit, number: Int) -> Bool {
   claim if number >= 1 {
-    result == (@places.size == 0 or lines_up(@places, "{number}".bytes))
+    result == (@places.size == 0 or lines_up(@places, unit, "{number}".bytes))
   }
 
-  @is_blank() or spell(@places, number)
+  @is_blank() or spell(@places, unit, number)
 }
 
-// Each digit has a figure that could be it. Any figures in front of those could be read as zeros.
-spec fn lines_up(places: [Figure], written: [u8]) -> Bool {
+// Each digit has a figure that could be it. Any figures in front of those could be read as zeros,
+// which a smudge can be only in a day.
+pub spec fn lines_up(places: [Figure], unit: Unit, written: [u8]) -> Bool {
   spare = places.size - written.size
   spare >= 0 and every i, figure in places {
     match figure {
-      :smudged => i >= spare
+      :smudged => i >= spare or unit == :day
       :one_of(digits) => digits.has(if i < spare { 0 } else { written[i - spare] - '0' })
     }
   }
 }
 
 // This runs for every day in the range, so it peels off digits and builds no text.
-fn spell(places: [Figure], number: Int) -> Bool {
-  claim if number >= 1 { result == lines_up(places, "{number}".bytes) }
+fn spell(places: [Figure], unit: Unit, number: Int) -> Bool {
+  claim if number >= 1 { result == lines_up(places, unit, "{number}".bytes) }
 
   last = places.last() else return false
   if not last.allows(number % 10) { return false }
   front = places[..places.size - 1]
-  if number >= 10 { return spell(front, number / 10) }
-  front.all(figure => figure is :one_of(digits) and digits.has(0))
+  if number >= 10 { return spell(front, unit, number / 10) }
+  front.all(figure => figure.allows(0) and (unit == :day or figure != :smudged))
 }
 
 fn Figure.allows(self, digit: Int) -> Bool {

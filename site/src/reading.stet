@@ -61,7 +61,7 @@ spec fn leaves_no_year_out(
 ) -> Bool {
   every start: YearStart {
     number = start.written_year(calendar, day)
-    if allows(heading.year_starts, start) and heading.year.allow(number) {
+    if allows(heading.year_starts, start) and heading.year.allow(:year, number) {
       any year in years { year.number == number and year.starts.has(start) }
     }
   }
@@ -69,7 +69,7 @@ spec fn leaves_no_year_out(
 
 // The year fits the figures, and each of its starts is a possible one that would give it.
 spec fn could_put(year: WrittenYear, heading: Heading, calendar: Calendar, day: Day) -> Bool {
-  year.starts.size > 0 and heading.year.allow(year.number) and every start in year.starts {
+  year.starts.size > 0 and heading.year.allow(:year, year.number) and every start in year.starts {
     allows(heading.year_starts, start) and start.written_year(calendar, day) == year.number
   }
 }
@@ -94,7 +94,7 @@ fn written_years(heading: Heading, calendar: Calendar, day: Day) -> List<Written
     }
 
     invariant every number, starts in starts_by_year {
-      starts.size > 0 and heading.year.allow(number) and every other in starts {
+      starts.size > 0 and heading.year.allow(:year, number) and every other in starts {
         allows(heading.year_starts, other) and other.written_year(calendar, day) == number
       }
     }

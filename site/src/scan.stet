@@ -51,7 +51,7 @@ pub fn scan(heading: Heading, calendar: Calendar, first: Day, last: Day) -> List
           days.has(other) == (first <= other < day and could_write(heading, calendar, other))
         }
 
-        if heading.day.allow(date.day + day - next) and heading.fits_in(calendar, day) {
+        if heading.day.allow(:day, date.day + day - next) and heading.fits_in(calendar, day) {
           days.push(day)
         }
       }
@@ -65,12 +65,12 @@ pub fn scan(heading: Heading, calendar: Calendar, first: Day, last: Day) -> List
 
 // The writer's year can be one more or one less than ours.
 fn could_be_written(figures: Figures, year: Int) -> Bool {
-  figures.allow(year) or figures.allow(year - 1) or figures.allow(year + 1)
+  figures.allow(:year, year) or figures.allow(:year, year - 1) or figures.allow(:year, year + 1)
 }
 
 spec fn is_worth_trying(heading: Heading, date: Date) -> Bool {
   allows(heading.months, date.month) and any written: Int {
-    -1 <= written - date.year <= 1 and heading.year.allow(written)
+    -1 <= written - date.year <= 1 and heading.year.allow(:year, written)
   }
 }
 
