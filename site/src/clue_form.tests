@@ -1,6 +1,6 @@
 // The proofs begin at an Entry, so these check that each box means what its label says.
 import test_tabs { BrowserTab, css, open_tab }
-import ./helpers { link_to }
+import ./helpers { link_to, old_style }
 
 with test_tabs
 
@@ -51,4 +51,23 @@ test "each start's box begins the year on the day that it names" {
     expect tab.texts(css("#working h3")) == ["{first}, Julian"]
     tab.click(label)
   }
+}
+
+const range_note = "These years run from 1 January in the writer's calendar, and may differ by one from the year as written."
+
+test "the page says why a letter that reads 1750 is outside a range that ends in 1750" {
+  letter = HeadingEntry {
+    ..old_style,
+    months: [:february],
+    day: "9",
+    year: "17?0",
+    year_starts: [:lady_day],
+  }
+
+  tab = open_tab(link_to(Entry { letter, from: "1700", to: "1750" }))
+  dates = [1700, 1710, 1720, 1730, 1740, 1750].map(year => "9 Feb {year} Julian")
+  expect tab.texts(css(".written")) == dates[..5]
+  expect tab.is_visible(range_note)
+  tab.type("To year", "1751")
+  expect tab.texts(css(".written")) == dates
 }
