@@ -71,3 +71,25 @@ test "the page says why a letter that reads 1750 is outside a range that ends in
   tab.type("To year", "1751")
   expect tab.texts(css(".written")) == dates
 }
+
+test "wherever the range can be typed, what it counts is in view just below it" {
+  set_time_limit(120s)
+  (width, height) = each((320, 568), (390, 800), (900, 500), (1400, 848))
+  tab = open_tab("/")
+  tab.resize(width, height)
+
+  // These give dates, no date, and a mistake in the range.
+  for last_year in ["1750", "1701", ""] {
+    tab.type("From year", "1701")
+    tab.type("To year", last_year)
+
+    // The words don't depend on the pointer or the focus.
+    tab.click("Day")
+    expect tab.is_visible(range_note)
+    note = tab.bounding_box(css("small", text: range_note))
+    expect 0.0 <= note.x and note.x + note.width <= F64(width)
+    for field in [tab.bounding_box("From year"), tab.bounding_box("To year")] {
+      expect 0.0 <= note.y - (field.y + field.height) < 16.0
+    }
+  }
+}
