@@ -89,7 +89,8 @@ range that took a second or two, or five to nine when both headings were nearly 
 ## What the brief left open
 
 - The range is in years as historians count them, from 1 January in the writer's calendar. The year
-  *as written* follows the writer's own new year, so an English "February 1713" is in 1714.
+  *as written* follows the writer's own new year, so an English "February 1713" is in 1714. The
+  form says what the range counts, just below its two fields.
 - A range lies within 500 to 2100, and a delay within 0 to 1,500 days. Both include their ends. The
   delay runs from the writing of the letter to the writing of the reply, which may be after the range.
 - A written year has to be able to read as one from 499 to 2101, on a reply too.

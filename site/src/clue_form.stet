@@ -47,6 +47,10 @@ view LetterFields(edit entry: Entry) {
   <div class="pair">
     <label>"From year" <input inputmode="numeric" value={edit @entry.from}/></label>
     <label>"To year" <input inputmode="numeric" value={edit @entry.to}/></label>
+    <small>
+      "These years run from 1 January in the writer's calendar, and may differ by one from the year "
+      "as written."
+    </small>
     <Advice text={advice_on(() => @entry.years())}/>
   </div>
   <CustomFields heading={edit @entry.letter}/>
