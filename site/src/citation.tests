@@ -1,3 +1,4 @@
+import ./almanac { almanacs }
 import ./clues { Heading }
 import ./helpers { gregorian, julian }
 import ./reading { readings }
@@ -17,4 +18,29 @@ test "an Old Style date gets its New Style one, if there was one" {
   expect cite(:julian, :lady_day, julian(9, :february, 1703))
     == "Tuesday, 9 February 1702/03 O.S. (20 February 1703 N.S.)"
   expect cite(:julian, :christmas, julian(25, :december, 1066)) == "Monday, 25 December 1066 O.S."
+}
+
+// The years that a reader finds in a date such as "Tuesday, 9 February 1713/14".
+fn years_in(cited: Str) -> List<Int> {
+  (first, second) = cited.words().list()[3].cut('/')
+  year = first.to_int() else panic("{cited} should have a year")
+  if second is none { [year] } else { [year, year + 1] }
+}
+
+// These take in both calendars, before the reform and after it.
+const leaves = almanacs(1582, 1583).filter(leaf => leaf.date.day is 1 | 24 | 25)
+
+test "a citation has a year that could be on the paper, and adds one only if its date has none" {
+  starts: List<YearStart> = [each(YearStart.all), each(YearStart.all)]
+  for leaf in leaves {
+    heading = Heading { calendars: [leaf.calendar], year_starts: starts }
+    cited = citation(readings(heading, leaf.day)[0], leaf.day)
+    (date, added) = cited.cut_text(", written ")
+    on_paper = starts.map(start => leaf.written[Int(start)])
+    if years_in(date).any(year => on_paper.has(year)) {
+      expect added is none
+    } else {
+      expect on_paper.all(year => added == "{year}")
+    }
+  }
 }
