@@ -102,6 +102,9 @@ range that took a second or two, or five to nine when both headings were nearly 
   so `?998` isn't 998. A typed zero in front counts in both, so `09` is 9, and `[01]9` is 9 or 19.
 - The gap between the calendars grows on the Gregorian 1 March, so it's 11 days from the Julian
   19 February 1700.
+- A citation has the historians' year, doubled as in 1713/14 if the writer may have put the one
+  before. If the writer can only have put the one after, it ends with that, as in "Saturday, 5 June
+  1400 O.S., written 1401".
 - A year that begins at Easter turns on the Sunday, by the Easter of the writer's own calendar.
 - Each end of the range and of the delay counts as one clue, and so does the reply as a whole.
 - The places under the starts of the year are only hints. The page doesn't know when each country

@@ -4,6 +4,17 @@ import ./reading { Reading }
 import ./wording { date_text }
 
 pub fn citation(reading: Reading, day: Day) -> Text {
+  cited = cited_date(reading, day)
+
+  // A double year shows only the year before ours, so one that had run ahead needs words.
+  if reading.years is [only] and only.number == reading.date.year + 1 {
+    return "{cited}, written {only.number}"
+  }
+
+  cited
+}
+
+fn cited_date(reading: Reading, day: Day) -> Text {
   date = reading.date
   own = "{weekday_of(day).label}, {date.day} {date.month.label} {cited_year(reading)}"
   if reading.calendar == :gregorian { return "{own} N.S." }

@@ -17,7 +17,8 @@ test "a year is doubled only before the writer's own has turned" {
 test "an Old Style date gets its New Style one, if there was one" {
   expect cite(:julian, :lady_day, julian(9, :february, 1703))
     == "Tuesday, 9 February 1702/03 O.S. (20 February 1703 N.S.)"
-  expect cite(:julian, :christmas, julian(25, :december, 1066)) == "Monday, 25 December 1066 O.S."
+  expect cite(:julian, :christmas, julian(25, :december, 1066))
+    == "Monday, 25 December 1066 O.S., written 1067"
 }
 
 // The years that a reader finds in a date such as "Tuesday, 9 February 1713/14".
