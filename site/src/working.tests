@@ -41,6 +41,20 @@ test "a date before the reform says so, and an Easter year gives its Easter" {
   ]
 }
 
+test "a Gregorian letter of 1582 is told of the Easter that was kept before the reform" {
+  letter = HeadingEntry {
+    months: [:november],
+    day: "1",
+    calendars: [:gregorian],
+    year_starts: [:easter],
+  }
+
+  expect open_letter(letter, 1582, 1582).texts(css(".year-step p"))
+    == ["If the year began on Easter Sunday (15 April 1582, Julian), it was 1582."]
+  expect open_letter(letter, 1583, 1583).texts(css(".year-step p"))
+    == ["If the year began on Easter Sunday (10 April 1583), it was 1583."]
+}
+
 test "the first few days that the reply could have had are counted too" {
   tab = open_tab("/")
   tab.click("Add a reply")
