@@ -72,7 +72,7 @@ fn new_years_day(start: YearStart, calendar: Calendar, year: Int) -> Text {
   }
 }
 
-fn recorded_easter(calendar: Calendar, year: Int) -> Text? {
+pub fn recorded_easter(calendar: Calendar, year: Int) -> Text? {
   record = if calendar == :julian { julian_easters } else { gregorian_easters }
   for line in record.lines() {
     words = line.words().list()

@@ -1,4 +1,6 @@
 import test_tabs { BrowserTab, css, open_tab }
+import ./almanac { recorded_easter }
+import ./calendar { Date }
 import ./entry { Entry, HeadingEntry }
 import ./helpers { link_to, old_style }
 
@@ -53,6 +55,23 @@ test "a Gregorian letter of 1582 is told of the Easter that was kept before the 
     == ["If the year began on Easter Sunday (15 April 1582, Julian), it was 1582."]
   expect open_letter(letter, 1583, 1583).texts(css(".year-step p"))
     == ["If the year began on Easter Sunday (10 April 1583), it was 1583."]
+}
+
+fn easter_on_record(calendar: Calendar, year: Int) -> Text? {
+  (day, month) = (try recorded_easter(calendar, year)).cut('/')
+  "{day} {if month == "3" { "March" } else { "April" }} {year}"
+}
+
+test "every Easter that's named is on record, and says so if it's in the other calendar" {
+  (calendar, first_year) = each((Calendar.julian, 500), (Calendar.gregorian, 1582))
+  for year in first_year..=2100 {
+    reading = Reading { calendar, date: Date { year, month: :november, day: 1 }, years: [] }
+    other = calendar.other()
+    kept = easter_on_record(calendar, year)
+      else easter_on_record(other, year).map(date => "{date}, {other.label}")
+      else panic("{year} should have an Easter")
+    expect start_text(:easter, reading) == "Easter Sunday ({kept})"
+  }
 }
 
 test "the first few days that the reply could have had are counted too" {
