@@ -106,6 +106,7 @@ range that took a second or two, or five to nine when both headings were nearly 
   before. If the writer can only have put the one after, it ends with that, as in "Saturday, 5 June
   1400 O.S., written 1401".
 - A year that begins at Easter turns on the Sunday, by the Easter of the writer's own calendar.
+  Easter 1582 came before the reform, so a Gregorian letter of that year is told of the Julian one.
 - Each end of the range and of the delay counts as one clue, and so does the reply as a whole.
 - The places under the starts of the year are only hints. The page doesn't know when each country
   changed its custom, nor Sweden's calendar of 1700 to 1712, regnal years or other eras.

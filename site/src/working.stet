@@ -55,8 +55,14 @@ fn explain_year(reading: Reading, year: WrittenYear) -> Text {
 fn start_text(start: YearStart, reading: Reading) -> Text {
   if start == :pisan { return "the 25 March before ours" }
   if start != :easter { return start.label }
-  easter = reading.calendar.date_of(start.day_in(reading.calendar, reading.date.year))
-  "Easter Sunday ({date_text(easter)})"
+
+  // Easter 1582 came before the reform, so even a Gregorian writer had kept the Julian one.
+  year = reading.date.year
+  is_before_reform = start.day_in(reading.calendar, year) < first_gregorian_day
+  kept_in = if is_before_reform { Calendar.julian } else { reading.calendar }
+  easter = date_text(kept_in.date_of(start.day_in(kept_in, year)))
+  remark = if kept_in == reading.calendar { "" } else { ", {kept_in.label}" }
+  "Easter Sunday ({easter}{remark})"
 }
 
 view CountStep(reading: Reading, day: Day) {
