@@ -150,6 +150,32 @@ test "a leap day is named only once it has passed, and a year can turn early" {
   expect tab.is_visible("If the year began on the 25 March before ours, it was already 1701.")
 }
 
+test "April 1700 follows a leap day only in the Julian calendar" {
+  (calendar, line) = each(
+    (Calendar.gregorian, ["The months before April", "90"]),
+    (Calendar.julian, ["The months before April, with a leap day", "91"]),
+  )
+  letter = HeadingEntry { ..old_style, months: [:april], day: "9", calendars: [calendar] }
+  tab = open_letter(letter, 1700, 1700)
+  at = tab.texts(css(".sum dt")).find_where(label => label.starts_with("The months"))
+    else panic("April should have months before it")
+  expect [tab.texts(css(".sum dt"))[at], tab.texts(css(".sum dd"))[at]] == line
+}
+
+test "a line says \"with a leap day\" just when its days include one" {
+  calendar = each(Calendar.all)
+  without_leap_day = [0, 31, 59, 90, 120, 151, 181, 212, 243, 273, 304, 334]
+  for year in 500..=2100 {
+    for month in Month.all {
+      reading = Reading { calendar, date: Date { year, month, day: 28 }, years: [] }
+      for line in day_count(calendar, calendar.day_of(reading.date)) {
+        expect explain_step(line.step, reading).contains("with a leap day")
+          == (line.step == :months and line.days > without_leap_day[Int(month)])
+      }
+    }
+  }
+}
+
 test "the Julian leap day of 1700 is eleven days from its Gregorian date" {
   tab = open_tab("/")
   tab.click("Tue")
