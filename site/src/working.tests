@@ -183,3 +183,16 @@ test "the Julian leap day of 1700 is eleven days from its Gregorian date" {
   expect tab.texts(css(".conversion-step p"))
     == ["The Gregorian calendar was 11 days ahead, and called the same Thursday 11 March 1700."]
 }
+
+test "the Gregorian calendar is in use from 15 October 1582, that day included" {
+  tab = open_letter(HeadingEntry { ..old_style, months: [:october], day: "5" }, 1582, 1582)
+  expect tab.texts(css(".conversion-step p, cite")) == [
+    "The Gregorian calendar was 10 days ahead, and called the same Friday 15 October 1582.",
+    "Friday, 5 October 1582 O.S. (15 October 1582 N.S.)",
+  ]
+  tab.type("Day", "4")
+  expect tab.texts(css(".conversion-step p, cite")) == [
+    "There was no Gregorian calendar yet. Carried back, it's 10 days ahead, and calls this day 14 October 1582.",
+    "Thursday, 4 October 1582 O.S.",
+  ]
+}
