@@ -31,7 +31,8 @@ button brings back the ones that were there.
 - Proved, from what's in the form to the dates that are handed to the views:
   - A form is read as just the clues that it says, and is accepted whenever it says some.
     `Entry.says` in entry.stet defines that, and `notated` in figures.stet defines `?` and `[17]`.
-  - A partly legible number matches just those whose figures line up with it.
+  - A partly legible number matches just those whose figures line up with it, as `lines_up` defines.
+    A `?` can be a zero in front of a day, and never of a year.
   - The search gives just the days that fit the letter and any reply, earliest first and each once.
     "Fits" is defined by `fits` in clues.stet.
   - Each of those days has a reading, and has one in just the calendars in which the letter fits. A
@@ -82,6 +83,11 @@ letter's readings and the offers are proved to finish without a panic, given mem
 enough, though not in any set time. Elsewhere a proof covers the calls that return, and an index or a
 sum that isn't proved safe is checked at run time.
 
+Some of the words are tested widely. The Easter that's named and the words "with a leap day" are
+checked for every year from 500 to 2100. A citation's years are compared with the almanac's, for each
+start of the year and each pair of them. The words on what the range counts are looked for in four
+sizes of window.
+
 **Speed.** The search is proved to try no day in a wrong month, or more than a year from any that the
 figures allow. Times are only measured. The page freezes while it finds the offers. In the widest
 range that took a second or two, or five to nine when both headings were nearly blank.
@@ -93,7 +99,8 @@ range that took a second or two, or five to nine when both headings were nearly 
   form says what the range counts, just below its two fields.
 - A range lies within 500 to 2100, and a delay within 0 to 1,500 days. Both include their ends. The
   delay runs from the writing of the letter to the writing of the reply, which may be after the range.
-- A written year has to be able to read as one from 499 to 2101, on a reply too.
+- A written year has to be able to read as one from 499 to 2101. One above that is refused, on a
+  reply too.
 - Nobody is taken to have written a Gregorian date before 15 October 1582. "In our calendar" carries
   the Gregorian back for earlier days. A Julian date is allowed in any year.
 - A day that fits in both calendars is listed once, with both readings.
@@ -109,7 +116,9 @@ range that took a second or two, or five to nine when both headings were nearly 
   Easter 1582 came before the reform, so a Gregorian letter of that year is told of the Julian one.
 - Each end of the range and of the delay counts as one clue, and so does the reply as a whole.
 - The places under the starts of the year are only hints. The page doesn't know when each country
-  changed its custom, nor Sweden's calendar of 1700 to 1712, regnal years or other eras.
+  changed its custom, nor regnal years or other eras.
+- It doesn't know Sweden's calendar of 1700 to 1712. Taken as Julian, such a letter comes out a day
+  late, and the real 30 February 1712 fits nothing.
 
 ## The code
 
