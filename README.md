@@ -107,6 +107,7 @@ range that took a second or two, or five to nine when both headings were nearly 
 - A `?` is exactly one figure. In a day it may be a zero in front, so `?9` is 9, 19 or 29, and the
   letter's picture shows the 9th as 09. A lone `?` is 1 to 9. In a year it's never a zero in front,
   so `?998` isn't 998. A typed zero in front counts in both, so `09` is 9, and `[01]9` is 9 or 19.
+  A day may have several, so `009` is 9, and `???` is any day.
 - The gap between the calendars grows on the Gregorian 1 March, so it's 11 days from the Julian
   19 February 1700.
 - A citation has the historians' year, doubled as in 1713/14 if the writer may have put the one
