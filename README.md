@@ -13,16 +13,45 @@ with no server. It's written in Stet, whose pages are experimental.
 
 1. Tick each weekday and month that the heading might say, and type its day and year. Write `?` for
    a smudged figure and `[17]` for a 1 or a 7. Leave out whatever you can't read.
-2. Give a range of years, the calendars that the writer might have used, and the days on which
-   their year might have begun.
+2. Give a range of years, and tick each place where it might have been written. If you know more,
+   tick the calendars that the writer might have used, and the days on which their year might have
+   begun.
 3. Pick a date on the timeline or in the list, to see its day counting and copy it for a catalog.
-4. Add a reply, whose date may be partial too, and a delay. The dates that it rules out become
-   crosses on the timeline.
+4. Add a reply, whose date may be partial too, with its own places and a delay. The dates that it
+   rules out become crosses on the timeline.
 5. If nothing fits, the page lists each single clue that could give way, and what would then fit.
 
-The clues are kept in the address, so a bookmark or a link brings them back. **Examples** has six
+The clues are kept in the address, so a bookmark or a link brings them back. **Examples** has seven
 letters to try. When an example, an offer or **New letter** replaces the clues, the browser's Back
 button brings back the ones that were there.
+
+## Where it was written
+
+| Place | Last Julian day | The year began on |
+|-|-|-|
+| England | 2 September 1752 | 25 March, 1300–1751; 1 January, from 1600 |
+| Scotland | 2 September 1752 | 25 March, 1300–1599; 1 January, from 1600 |
+| France | 9 December 1582 | Easter, 1300–1566; 1 January, from 1564 |
+| Spain | 4 October 1582 | 25 December, 1400–1599; 1 January, from 1500 |
+| Florence | 4 October 1582 | 25 March, 1300–1749; 1 January, from 1750 |
+| Venice | 4 October 1582 | 1 March, 1300–1797; 1 January, from 1520 |
+| Protestant Germany | 18 February 1700 | 25 December, 1300–1599; 1 January, from 1500 |
+| Russia | 31 January 1918 | 1 January, from 1700 |
+
+- A place is Julian through its last Julian day, and Gregorian from the next.
+- The table's years are counted as the range's are, and include both ends. Where two starts overlap,
+  either is possible. Before a place's earliest year, any start is.
+- A reading needs one ticked place that used both its calendar and its start of the year on that day.
+  Ticked calendars and starts narrow that further. A reply goes by its own places and its own day.
+  With no place ticked, as in an old link, nothing is ruled out.
+- The day counting names each ticked place that allows a reading. If one of the letter's places
+  changed calendar in a year of the range, the page says so below the count of dates.
+- A heading's places are one clue. The offer to doubt it unticks them all, and says which calendar
+  and start of the year its dates would need. Every other offer keeps them.
+
+The table has limits. It simplifies local custom, which could differ from town to town and from one
+office to the next. A traveler might keep the calendar of home, so tick that place too. Other places,
+Sweden among them, aren't known, so for those tick none.
 
 ## The rules, and how they're kept
 
@@ -107,7 +136,8 @@ range that took a second or two, or five to nine when both headings were nearly 
 - A `?` is exactly one figure. In a day it may be a zero in front, so `?9` is 9, 19 or 29, and the
   letter's picture shows the 9th as 09. A lone `?` is 1 to 9. In a year it's never a zero in front,
   so `?998` isn't 998. A typed zero in front counts in both, so `09` is 9, and `[01]9` is 9 or 19.
-  A day may have several, so `009` is 9, and `???` is any day.
+  A day may have several, so `009` is 9, and `???` is any day. The picture draws a day with the zeros
+  that were typed, and a year without them.
 - The gap between the calendars grows on the Gregorian 1 March, so it's 11 days from the Julian
   19 February 1700.
 - A citation has the historians' year, doubled as in 1713/14 if the writer may have put the one
@@ -116,8 +146,8 @@ range that took a second or two, or five to nine when both headings were nearly 
 - A year that begins at Easter turns on the Sunday, by the Easter of the writer's own calendar.
   Easter 1582 came before the reform, so a Gregorian letter of that year is told of the Julian one.
 - Each end of the range and of the delay counts as one clue, and so does the reply as a whole.
-- The places under the starts of the year are only hints. The page doesn't know when each country
-  changed its custom, nor regnal years or other eras.
+- The places under the starts of the year are only hints, and it's "Written in" that applies the
+  table. The page doesn't know regnal years or other eras.
 - It doesn't know Sweden's calendar of 1700 to 1712. Taken as Julian, such a letter comes out a day
   late, and the real 30 February 1712 fits nothing.
 
