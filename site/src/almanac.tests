@@ -2,6 +2,8 @@
 // leaf by leaf. It shares only types with the page, so that one slip can't change both.
 import ./calendar { Calendar, Date, Day, Month, Weekday }
 import ./entry { Entry, HeadingEntry }
+import ./gazetteer { was_used }
+import ./place { Place }
 import ./year_start { YearStart }
 
 // These came from Python's dateutil. Each line has a year, and then the day and month of Easter for
@@ -84,11 +86,12 @@ pub fn recorded_easter(calendar: Calendar, year: Int) -> Text? {
 }
 
 // A case has two years of letters. These take in the ends of the centuries that the page covers,
-// the reform, and a year in which the calendars drew apart.
+// the reform, a year in which the calendars drew apart, and England's change.
 pub table Era | from: Int {
   earliest    | 500
   reform      | 1582
   parting     | 1699
+  new_style   | 1751
   latest      | 2099
 }
 
@@ -114,6 +117,7 @@ pub data Dating {
   months: List<Month>,
   day: Scrawl,
   year: YearOffset?,
+  places: List<Place>,
   calendars: List<Calendar>,
   year_starts: List<YearStart>,
 }
@@ -132,6 +136,14 @@ pub fn Case.entry(self) -> Entry {
     reply: @reply.map(reply => reply.entry(@era)) else HeadingEntry {},
     least: "{@least}",
     most: "{@least + @slack}",
+  }
+}
+
+pub fn Case.without_places(self) -> Case {
+  Case {
+    ..self,
+    letter: Dating { ..@letter, places: [] },
+    reply: @reply.map(reply => Dating { ..reply, places: [] }),
   }
 }
 
@@ -160,6 +172,7 @@ fn Dating.entry(self, era: Era) -> HeadingEntry {
     months: @months,
     day: @day.typed,
     year: @year.map(offset => "{era.from + offset}") else "",
+    places: @places,
     calendars: @calendars,
     year_starts: @year_starts,
   }
@@ -171,6 +184,7 @@ fn Dating.years_on(self, leaf: Leaf, era: Era) -> List<(YearStart, Int)> {
   if not may_be(@day.days, leaf.date.day) or not may_be(@calendars, leaf.calendar) { return [] }
   YearStart.all
     .filter(start => may_be(@year_starts, start))
+    .filter(start => @places.is_empty() or @places.any(place => was_used(place, leaf.calendar, start, leaf.date)))
     .map(start => (start, leaf.written[Int(start)]))
     .filter(((_, year)) => if @year is some(offset) { year == era.from + offset } else { true })
 }

@@ -1,6 +1,7 @@
 // What the archivist knows, and what it means for a day to fit that.
 import ./calendar { Calendar, Day, Month, Weekday, first_gregorian_day, weekday_of }
 import ./figures { Figures }
+import ./place { Place, was_custom }
 import ./year_start { YearStart }
 
 // Years weren't counted from the Incarnation before the sixth century.
@@ -25,6 +26,7 @@ pub data Heading {
   months: List<Month> = [],
   day: Figures = Figures {},
   year: Figures = Figures {},
+  places: List<Place> = [],
   calendars: List<Calendar> = [],
   year_starts: List<YearStart> = [],
 }
@@ -69,10 +71,15 @@ pub spec fn could_write(heading: Heading, calendar: Calendar, day: Day) -> Bool 
     and allows(heading.weekdays, weekday_of(day))
     and allows(heading.months, calendar.date_of(day).month)
     and heading.day.allow(:day, calendar.date_of(day).day)
-    and any start: YearStart {
-      allows(heading.year_starts, start)
-        and heading.year.allow(:year, start.written_year(calendar, day))
-    }
+    and any start: YearStart { could_start(heading, start, calendar, day) }
+}
+
+// Whether that writer's year could have begun on `start`. One place has to have used both together.
+pub spec fn could_start(heading: Heading, start: YearStart, calendar: Calendar, day: Day) -> Bool {
+  allows(heading.year_starts, start)
+    and heading.year.allow(:year, start.written_year(calendar, day))
+    and (heading.places.size == 0
+      or any place in heading.places { was_custom(place, calendar, start, day) })
 }
 
 pub fn Heading.fits_in(self, calendar: Calendar, day: Day) -> Bool {
@@ -87,7 +94,11 @@ pub fn Heading.fits_in(self, calendar: Calendar, day: Day) -> Bool {
 }
 
 pub fn Heading.fits_year(self, start: YearStart, calendar: Calendar, day: Day) -> Bool {
-  allows(@year_starts, start) and @year.allow(:year, start.written_year(calendar, day))
+  claim result == could_start(self, start, calendar, day)
+
+  allows(@year_starts, start)
+    and (@places.is_empty() or @places.any(place => place.used(calendar, start, day)))
+    and @year.allow(:year, start.written_year(calendar, day))
 }
 
 // Whether the letter itself, leaving any reply aside, can be read as `day` in this calendar.

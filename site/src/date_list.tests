@@ -75,6 +75,7 @@ test "the pages together have each of the almanac's dates once, whatever their s
     months: [],
     day: :lost,
     year: none,
+    places: [],
     calendars: [],
     year_starts: [],
   }

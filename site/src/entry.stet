@@ -5,6 +5,7 @@ import ./clues {
   Clues, Delay, Heading, Reply, Wait, Year, Years, earliest_year, latest_year, longest_delay,
 }
 import ./figures { Figures, Unit, notated, without_idle_zeros }
+import ./place { Place }
 import ./relax { Clue, relaxes }
 import ./year_start { YearStart }
 
@@ -13,6 +14,7 @@ pub data HeadingEntry is Json {
   months: List<Month> = [],
   day: Text = "",
   year: Text = "",
+  places: List<Place> = [],
   calendars: List<Calendar> = [],
   year_starts: List<YearStart> = [],
 }
@@ -68,6 +70,7 @@ pub spec fn HeadingEntry.says(self, heading: Heading) -> Bool {
     and could_be_between(heading.day, :day, 1, 31)
     and says_figures(@year, heading.year)
     and could_be_between(heading.year, :year, 499, 2101)
+    and heading.places == @places
     and heading.calendars == @calendars
     and heading.year_starts == @year_starts
 }
@@ -93,6 +96,7 @@ pub fn HeadingEntry.heading(self) -> Heading {
     months: @months,
     day: @day_figures(),
     year: @year_figures(),
+    places: @places,
     calendars: @calendars,
     year_starts: @year_starts,
   }
@@ -190,6 +194,7 @@ fn entry_for(heading: Heading) -> HeadingEntry {
     months: heading.months,
     day: heading.day.typed(),
     year: heading.year.typed(),
+    places: heading.places,
     calendars: heading.calendars,
     year_starts: heading.year_starts,
   }

@@ -1,6 +1,6 @@
 // The ways in which a heading can be read as a day that the search found.
 import ./calendar { Calendar, Date, Day }
-import ./clues { Clues, Heading, allows, could_head, could_write, fits, fits_letter }
+import ./clues { Clues, Heading, could_head, could_start, could_write, fits, fits_letter }
 import ./scan { ascends }
 import ./search { reply_days }
 import ./year_start { YearStart }
@@ -61,7 +61,7 @@ spec fn leaves_no_year_out(
 ) -> Bool {
   every start: YearStart {
     number = start.written_year(calendar, day)
-    if allows(heading.year_starts, start) and heading.year.allow(:year, number) {
+    if could_start(heading, start, calendar, day) {
       any year in years { year.number == number and year.starts.has(start) }
     }
   }
@@ -70,7 +70,7 @@ spec fn leaves_no_year_out(
 // The year fits the figures, and each of its starts is a possible one that would give it.
 spec fn could_put(year: WrittenYear, heading: Heading, calendar: Calendar, day: Day) -> Bool {
   year.starts.size > 0 and heading.year.allow(:year, year.number) and every start in year.starts {
-    allows(heading.year_starts, start) and start.written_year(calendar, day) == year.number
+    could_start(heading, start, calendar, day) and start.written_year(calendar, day) == year.number
   }
 }
 
@@ -95,7 +95,7 @@ fn written_years(heading: Heading, calendar: Calendar, day: Day) -> List<Written
 
     invariant every number, starts in starts_by_year {
       starts.size > 0 and heading.year.allow(:year, number) and every other in starts {
-        allows(heading.year_starts, other) and other.written_year(calendar, day) == number
+        could_start(heading, other, calendar, day) and other.written_year(calendar, day) == number
       }
     }
 

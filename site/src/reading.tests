@@ -2,7 +2,9 @@
 import ./almanac { Case, almanacs }
 import ./calendar { Month, Weekday }
 import ./clues { Years }
+import ./gazetteer { listing_of, was_used }
 import ./helpers { legible }
+import ./place { Place }
 import ./search { search }
 import ./timeline_layout { marks }
 
@@ -45,6 +47,12 @@ test "the list and the timeline have just what the almanac has" (
 }
 
 test "a form gives the almanac's dates, written years and replies" (case: Case) {
+  expect_as_in_almanac(case.without_places())
+}
+
+test "so does one that has places" (case: Case) { expect_as_in_almanac(case) }
+
+fn expect_as_in_almanac(case: Case) {
   clues = case.entry().clues()
   listed = search(clues).days.flat_map(day => letter_readings(clues, day).map(it => (day, it)))
   expected = case.findings()
@@ -54,5 +62,33 @@ test "a form gives the almanac's dates, written years and replies" (case: Case) 
     years = reading.years.flat_map(year => year.starts.map(start => (start, year.number)))
     expect years.sorted_by(((start, _)) => Int(start)) == expected[i].years
     expect answers(clues, day) == expected[i].replies
+  }
+}
+
+test "around each change of custom, a place has every day once, with the almanac's written years" {
+  set_time_limit(120s)
+  place = each(Place.all)
+  listing = listing_of(place)
+  turns = [listing.last_julian.year] + listing.customs.flat_map(it => [it.from, it.to else it.from])
+  for year in Set.of(turns) {
+    clues = Clues {
+      heading: Heading { places: [place] },
+      years: Years { from: year - 1, to: year + 1 },
+    }
+
+    days = search(clues).days
+    ways = days.flat_map(day => letter_readings(clues, day))
+    expect days.size == days[days.size - 1] - days[0] + 1 and ways.size == days.size
+
+    leaves = almanacs(year - 1, year + 1)
+      .filter(leaf => YearStart.all.any(start => was_used(place, leaf.calendar, start, leaf.date)))
+    expect days == leaves.map(leaf => leaf.day)
+    for i, leaf in leaves {
+      starts = YearStart.all.filter(start => was_used(place, leaf.calendar, start, leaf.date))
+      written = ways[i].years.flat_map(it => it.starts.map(start => (start, it.number)))
+      expect (ways[i].calendar, ways[i].date) == (leaf.calendar, leaf.date)
+      expect written.sorted_by(((start, _)) => Int(start))
+        == starts.map(start => (start, leaf.written[Int(start)]))
+    }
   }
 }

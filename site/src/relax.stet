@@ -84,6 +84,7 @@ spec fn gives_up(heading: Heading, part: Part?, looser: Heading) -> Bool {
     and looser.months == (if part == :month { [] } else { heading.months })
     and looser.day.places == (if part == :day { [] } else { heading.day.places })
     and looser.year.places == (if part == :year { [] } else { heading.year.places })
+    and looser.places == heading.places
     and looser.calendars == (if part == :calendar { [] } else { heading.calendars })
     and looser.year_starts == (if part == :year_start { [] } else { heading.year_starts })
 }
