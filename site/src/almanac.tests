@@ -184,7 +184,10 @@ fn Dating.years_on(self, leaf: Leaf, era: Era) -> List<(YearStart, Int)> {
   if not may_be(@day.days, leaf.date.day) or not may_be(@calendars, leaf.calendar) { return [] }
   YearStart.all
     .filter(start => may_be(@year_starts, start))
-    .filter(start => @places.is_empty() or @places.any(place => was_used(place, leaf.calendar, start, leaf.date)))
+    .filter(
+      start => @places.is_empty()
+        or @places.any(place => was_used(place, leaf.calendar, start, leaf.date))
+    )
     .map(start => (start, leaf.written[Int(start)]))
     .filter(((_, year)) => if @year is some(offset) { year == era.from + offset } else { true })
 }

@@ -2,9 +2,10 @@
 .sheet-name { font: 600 1.2rem var(--serif) }
 .fields { display: flex; flex-direction: column; gap: 0.9rem; margin: 0; padding: 0 }
 
-/* The form stays in view only where the window has room for all of it. */
+/* The form stays in view only where the window has room for all of it. It scrolls if advice or a
+   wide font makes it longer. */
 @media (min-width: 56.01rem) and (min-height: 53rem) {
-  .clues { position: sticky; top: 1rem }
+  .clues { position: sticky; top: 0.5rem; max-height: calc(100vh - 1rem); overflow-y: auto }
 }
 
 .pair { display: grid; grid-template-columns: repeat(2, minmax(0, 1fr)); gap: 0.3rem 0.6rem }
@@ -29,6 +30,10 @@ legend .muted { font-weight: 400 }
   line-height: 1.2;
   text-align: center;
 }
+
+/* Tiles that are as wide as their words need fewer rows, which keeps the form short. */
+.fitted .choices { display: flex; flex-wrap: wrap }
+.fitted .choice { flex: auto; padding-inline: 0.3rem }
 
 .choice small { display: block; color: inherit; font-size: 0.72rem; opacity: 0.8 }
 

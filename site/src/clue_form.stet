@@ -2,6 +2,7 @@
 import widgets/tabs
 import ./calendar { Calendar, Month, Weekday }
 import ./entry { Entry, HeadingEntry, Mistake }
+import ./place { Place }
 import ./year_start { YearStart }
 
 pub type Sheet = letter | reply
@@ -98,6 +99,9 @@ view FiguresField(edit typed: Text, ...input) {
 }
 
 view CustomFields(edit heading: HeadingEntry) {
+  <Choices legend="Written in" class="fitted" options={Place.all} ticked={edit @heading.places}>
+    view label(place) { {place.label} }
+  </Choices>
   <Choices legend="The writer's calendar" options={Calendar.all} ticked={edit @heading.calendars}>
     view label(calendar) {
       {calendar.label}
@@ -108,6 +112,7 @@ view CustomFields(edit heading: HeadingEntry) {
   </Choices>
   <Choices
     legend="The writer's year began on"
+    class="fitted"
     options={YearStart.all}
     ticked={edit @heading.year_starts}
   >

@@ -1,5 +1,6 @@
 // The proofs begin at an Entry, so these check that each box means what its label says.
 import test_tabs { BrowserTab, css, open_tab }
+import ./gazetteer { listing_of }
 import ./helpers { link_to, old_style }
 
 with test_tabs
@@ -91,5 +92,43 @@ test "wherever the range can be typed, what it counts is in view just below it" 
     for field in [tab.bounding_box("From year"), tab.bounding_box("To year")] {
       expect 0.0 <= note.y - (field.y + field.height) < 16.0
     }
+  }
+}
+
+test "each place's box ticks that place, for the letter or for its reply" {
+  set_time_limit(120s)
+  tab = open_tab(link_to(Entry { to: "1700", has_reply: true }))
+  for place in Place.all {
+    name = listing_of(place).name
+    placed = HeadingEntry { places: [place] }
+    for (sheet, entry) in [
+      ("The letter", Entry { letter: placed }),
+      ("The reply", Entry { reply: placed }),
+    ] {
+      tab.click(sheet)
+      tab.click(name)
+      expect tab.address() == link_to(Entry { ..entry, to: "1700", has_reply: true })
+      tab.click(name)
+    }
+  }
+}
+
+test "all of the form can be reached, and no tile's words are cut off" {
+  set_time_limit(120s)
+  (width, height) = each((320, 568), (390, 800), (1366, 650), (1400, 848), (1920, 950))
+  tab = open_tab("/")
+  tab.resize(width, height)
+  expect not tab.overflows_horizontally(css("html"))
+  expect not tab.overflows_horizontally(css("fieldset", showing: "Written in"))
+  for tile in tab.bounding_boxes(css(".fitted .choice")) {
+    expect tile.width >= 44.0 and tile.height >= 30.0
+  }
+
+  // A form that stays in view has to fit in the window.
+  if height >= 848 {
+    tab.scroll_by(css("#dates"), 0.0, 200.0)
+    form = tab.bounding_box(css(".clues"))
+    last = tab.bounding_box("25 March before Pisa")
+    expect 0.0 <= form.y and last.y + last.height <= form.y + form.height <= F64(height)
   }
 }

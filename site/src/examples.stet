@@ -24,6 +24,20 @@ pub const examples: List<Example> = [
     entry: opening_entry,
   },
   Example {
+    title: "A letter from London",
+    note: "Fifteen dates would fit if it could be from anywhere. England changed its calendar in 1752, which leaves seven.",
+    entry: Entry {
+      letter: HeadingEntry {
+        weekdays: [:tuesday],
+        months: [:february],
+        day: "9",
+        places: [:england],
+      },
+      from: "1730",
+      to: "1780",
+    },
+  },
+  Example {
     title: "The reply settles it",
     note: "An answer from Paris, written one to three weeks later, rules out all but one of fifteen dates.",
     entry: Entry {

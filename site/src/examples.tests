@@ -24,3 +24,12 @@ test "a note goes once the clues aren't the example's" {
   tab.click("Wed")
   expect tab.count(css(".example")) == 0
 }
+
+test "the London letter has seven dates, and fifteen without its place" {
+  tab = open_tab("/")
+  tab.click("Examples")
+  tab.click("A letter from London")
+  expect tab.texts(css(".example strong, #verdict h2")) == ["A letter from London.", "7 dates fit"]
+  tab.click("England")
+  expect tab.texts(css("#verdict h2")) == ["15 dates fit"]
+}

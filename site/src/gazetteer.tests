@@ -1,5 +1,5 @@
-// The slow model's table of places. It's read from the owner's own words, and shares only types with
-// the page, so that one slip can't change both.
+// The slow model's table of places. It's read from the owner's own words, and shares only types
+// with the page, so that one slip can't change both.
 import ./calendar { Calendar, Date, Month }
 import ./place { Place }
 import ./year_start { YearStart }
@@ -32,17 +32,18 @@ pub fn was_used(place: Place, calendar: Calendar, start: YearStart, date: Date) 
     in_order(date) >= in_order(first_gregorian(place))
   }
 
-  is_in_use and (listing.customs.all(custom => date.year < custom.from)
-    or listing.customs.any(custom => custom.start == start and custom.covers(date.year)))
+  is_in_use
+    and (listing.customs.all(custom => date.year < custom.from)
+      or listing.customs.any(custom => custom.start == start and custom.covers(date.year)))
 }
 
 // These are from the history books, and aren't worked out.
 pub table first_gregorian(place: Place) -> Date {
-  :england or :scotland => Date { year: 1752, month: :september, day: 14 }
-  :france => Date { year: 1582, month: :december, day: 20 }
+  :england or :scotland          => Date { year: 1752, month: :september, day: 14 }
+  :france                        => Date { year: 1582, month: :december, day: 20 }
   :spain or :florence or :venice => Date { year: 1582, month: :october, day: 15 }
-  :germany => Date { year: 1700, month: :march, day: 1 }
-  :russia => Date { year: 1918, month: :february, day: 14 }
+  :germany                       => Date { year: 1700, month: :march, day: 1 }
+  :russia                        => Date { year: 1918, month: :february, day: 14 }
 }
 
 fn Custom.covers(self, year: Int) -> Bool { @from <= year <= (@to else year) }

@@ -134,3 +134,46 @@ test "that holds for an offer that's taken and undone" {
   set_time_limit(120s)
   expect_nothing_lost([:type_day(30), :press(:offer), :press(:undo), :press(:offer), :tick_weekday])
 }
+
+test "places are in a copied link, New letter clears them, and Back ticks them again" {
+  tab = open_tab("/")
+  tab.click("England")
+  tab.click("Add a reply")
+  tab.click("The letter was answered")
+  tab.click("Spain")
+  tab.click("Copy link")
+  link = tab.copied() else panic("nothing was copied")
+  expect link.ends_with(tab.address())
+  expect_england_and_spain(open_tab(tab.address(), browser: "colleague"))
+
+  tab.click("New letter")
+  expect not tab.is_checked("England")
+  tab.click("Add a reply")
+  tab.click("The letter was answered")
+  expect not tab.is_checked("Spain")
+  tab.back()
+  expect_england_and_spain(tab)
+}
+
+fn expect_england_and_spain(tab: BrowserTab) {
+  tab.click("The letter")
+  expect tab.is_checked("England") and not tab.is_checked("Spain")
+  tab.click("The reply")
+  expect tab.is_checked("Spain") and not tab.is_checked("England")
+}
+
+test "a link from before there were places opens with none" {
+  letter = `{"weekdays":["tuesday"],"months":["february"],"day":"9","year":"","calendars":[],"year_starts":[]}`
+  reply = `{"weekdays":[],"months":[],"day":"","year":"","calendars":[],"year_starts":[]}`
+  clues = `{"letter":`
+    + letter
+    + `,"from":"1730","to":"1780","has_reply":true,"reply":`
+    + reply
+    + `,"least":"0","most":"30"}`
+  tab = open_tab("/?clues={clues.percent_encode()}")
+  expect tab.is_visible("15 dates fit") and tab.value("To year") == "1780"
+  for sheet in ["The letter", "The reply"] {
+    tab.click(sheet)
+    expect tab.is_visible("Written in · could be any")
+  }
+}
