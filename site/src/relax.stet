@@ -5,7 +5,7 @@ import ./figures { Figures }
 import ./scan { ascends }
 import ./search { search }
 
-pub type Part = weekday | day | month | year | calendar | year_start
+pub type Part = weekday | day | month | year | calendar | year_start | place
 
 pub type Clue =
   | letter(Part)
@@ -18,8 +18,9 @@ pub type Clue =
 
 const every_clue: List<Clue> = [
   :letter(:weekday), :letter(:day), :letter(:month), :letter(:year), :letter(:calendar),
-  :letter(:year_start), :first_year, :last_year, :least_delay, :most_delay, :reply(:weekday),
-  :reply(:day), :reply(:month), :reply(:year), :reply(:calendar), :reply(:year_start), :whole_reply,
+  :letter(:year_start), :letter(:place), :first_year, :last_year, :least_delay, :most_delay,
+  :reply(:weekday), :reply(:day), :reply(:month), :reply(:year), :reply(:calendar),
+  :reply(:year_start), :reply(:place), :whole_reply,
 ]
 
 // How many years or days a limit is moved by. The most takes any limit as far as it can go.
@@ -84,7 +85,7 @@ spec fn gives_up(heading: Heading, part: Part?, looser: Heading) -> Bool {
     and looser.months == (if part == :month { [] } else { heading.months })
     and looser.day.places == (if part == :day { [] } else { heading.day.places })
     and looser.year.places == (if part == :year { [] } else { heading.year.places })
-    and looser.places == heading.places
+    and looser.places == (if part == :place { [] } else { heading.places })
     and looser.calendars == (if part == :calendar { [] } else { heading.calendars })
     and looser.year_starts == (if part == :year_start { [] } else { heading.year_starts })
 }
@@ -215,6 +216,7 @@ fn forget(edit heading: Heading, part: Part) {
     :year => heading.year = Figures {}
     :calendar => heading.calendars = []
     :year_start => heading.year_starts = []
+    :place => heading.places = []
   }
 }
 

@@ -63,7 +63,7 @@ fn proposal(remedy: Remedy) -> Text {
 
 fn doubt(part: Part, sheet: Str) -> Text {
   match part {
-    :weekday | :month => "Doubt the {sheet}'s {part.name}"
+    :weekday | :month | :place => "Doubt the {sheet}'s {part.name}"
     :day => "Doubt the {sheet}'s day of the month"
     :year => "Doubt the {sheet}'s written year"
     :calendar => "Allow the {sheet} either calendar"
@@ -93,7 +93,7 @@ fn describe(day: Day, ways: [Reading], doubted: Part?) -> Text {
 fn year_note(reading: Reading, doubted: Part?) -> Text {
   match doubted {
     some(:year) => ", written {either(reading.years.map(year => "{year.number}"))}"
-    some(:year_start) => {
+    some(:year_start | :place) => {
       starts = reading.years.flat_map(year => year.starts.map(start => "{start.label}"))
       ", year from {either(starts)}"
     }

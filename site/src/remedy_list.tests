@@ -124,6 +124,15 @@ fn misread(heading: HeadingEntry, part: Part) -> (HeadingEntry, HeadingEntry) {
       wrong.year_starts = if heading.year_starts == [:january] { [:lady_day] } else { [:january] }
       blank.year_starts = []
     }
+    :place => {
+      wrong.places = if heading.calendars == [:julian] {
+        [:france, :spain]
+      } else {
+        [:england, :russia]
+      }
+
+      blank.places = []
+    }
   }
 
   (wrong, blank)
@@ -144,6 +153,7 @@ table offer_for(part: Part) -> Str {
   :year       => "Doubt the SHEET's written year"
   :calendar   => "Allow the SHEET either calendar"
   :year_start => "Allow the SHEET any start of the year"
+  :place      => "Doubt the SHEET's place"
 }
 
 test "whichever part of the letter was misread, its offer brings back the true date" {
@@ -221,6 +231,7 @@ test "an offer's date says what the doubted clue would have been" (
       :year => "{leaf.written[Int(start)]}"
       :calendar => leaf.calendar.label
       :year_start => start.label
+      :place => "({leaf.calendar.label}, year from {start.label})"
     }
 
     clue = if is_on_reply { Clue.reply(part) } else { Clue.letter(part) }
@@ -228,4 +239,31 @@ test "an offer's date says what the doubted clue would have been" (
     (of_letter, of_reply) = words.cut_text("answered on")
     expect (of_reply else of_letter).contains(truth)
   }
+}
+
+test "every other offer keeps the places" {
+  set_time_limit(120s)
+  entry = Entry {
+    ..sound_entry,
+    letter: HeadingEntry { ..sound_entry.letter, places: [:england, :venice] },
+    reply: HeadingEntry { ..sound_entry.reply, places: [:france] },
+  }
+
+  (wrong, blank) = misread(entry.letter, :weekday)
+  expect_mended(Entry { ..entry, letter: wrong }, "Doubt the letter's weekday", Entry {
+    ..entry,
+    letter: blank,
+  })
+
+  expect_mended(Entry { ..entry, most: "7" }, "Allow a delay as long as 13 days", Entry {
+    ..entry,
+    most: "13",
+  })
+
+  // Doubting one heading's places leaves the other's.
+  (misplaced, unplaced) = misread(entry.reply, :place)
+  expect_mended(Entry { ..entry, reply: misplaced }, "Doubt the reply's place", Entry {
+    ..entry,
+    reply: unplaced,
+  })
 }

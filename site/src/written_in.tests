@@ -39,6 +39,33 @@ test "England went from Wednesday the 2nd to Thursday the 14th" {
     == ["Wed 13 Sep 1752", "2 Sep 1752 Julian", "Thu 14 Sep 1752", "14 Sep 1752 Gregorian"]
 }
 
+test "a day that England skipped has five offers, and Back undoes the one that doubts the place" {
+  letter = HeadingEntry { months: [:september], day: "5", places: [:england] }
+  tab = open_letter(letter, 1752, 1752)
+  expect tab.texts(css("#verdict h2")) == ["No date fits"]
+  expect tab.texts(css("#remedies :is(h3, button)")) == [
+    "Start the range in 1751", "Show 1 date", "End the range in 1753", "Show 1 date",
+    "Doubt the letter's place", "Show 2 dates", "Doubt the letter's month", "Show 11 dates",
+    "Doubt the letter's day of the month", "Show 19 dates",
+  ]
+  tab.click("Show 2 dates: Doubt the letter's place")
+  expect not tab.is_checked("England") and tab.texts(css("#verdict h2")) == ["2 dates fit"]
+  tab.back()
+  expect tab.is_checked("England") and tab.texts(css("#verdict h2")) == ["No date fits"]
+}
+
+test "the place isn't doubted where that wouldn't help" {
+  tab = open_letter(HeadingEntry { months: [:february], day: "30", places: [:england] }, 1752, 1752)
+  expect tab.texts(css("#remedies h3"))
+    == ["Doubt the letter's month", "Doubt the letter's day of the month"]
+}
+
+// The words of one offer: its dates, and then its button.
+fn offer(tab: BrowserTab, proposal: Str) -> List<Text> {
+  at = tab.texts(css("#remedies h3")).find(proposal) else panic("{proposal} should be offered")
+  tab.texts(css("#remedies li:nth-child({at + 1}) :is(p, button)"))
+}
+
 test "one written year is a different day in England, Scotland and France" {
   letter = HeadingEntry { ..february_9, year: "1713" }
   england = open_letter(HeadingEntry { ..letter, places: [:england] }, 1710, 1720)
@@ -59,6 +86,8 @@ test "one place's calendar doesn't go with another's new year" {
     == ["Mon 20 Feb 1713", "9 Feb 1713 Julian", "Fri 9 Feb 1714", "9 Feb 1713 Gregorian"]
   tab.click("Tue")
   expect tab.texts(css("#verdict h2")) == ["No date fits"]
+  expect offer(tab, "Doubt the letter's place")
+    == ["Tuesday, 9 February 1714 (Julian, year from 25 March, 1 March or Easter)", "Show 1 date"]
 }
 
 test "a reply goes by its own places" {
@@ -79,6 +108,10 @@ test "a reply goes by its own places" {
   tab.click("England")
   tab.click("Spain")
   expect tab.texts(css("#verdict h2")) == ["No date fits"]
+  expect offer(tab, "Doubt the reply's place") == [
+    "Tuesday, 9 February 1712 (Gregorian), answered on Monday, 4 February 1712 (Julian, year from 1 January, 25 December, 1 September, 25 March before, 25 March, 1 March or Easter)",
+    "Show 1 date",
+  ]
 }
 
 test "a reply goes by its own day, when the calendar changed while it was awaited" {
