@@ -45,6 +45,10 @@ pub fn Place.calendar_on(self, day: Day) -> Calendar {
   if day <= @last_julian_day { :julian } else { :gregorian }
 }
 
+pub fn Place.last_julian_date(self) -> Date { Calendar.julian.date_of(@last_julian_day) }
+
+pub fn Place.first_gregorian_date(self) -> Date { Calendar.gregorian.date_of(@last_julian_day + 1) }
+
 // Whether a writer here could have used this calendar and this start of the year together.
 pub fn Place.used(self, calendar: Calendar, start: YearStart, day: Day) -> Bool {
   claim result == was_custom(self, calendar, start, day)

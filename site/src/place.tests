@@ -18,8 +18,8 @@ test "each place goes from its last Julian day straight to its first Gregorian o
   place = each(Place.all)
   last = place.last_julian_day
   expect place.label == listing_of(place).name
-  expect Calendar.julian.date_of(last) == listing_of(place).last_julian
-  expect Calendar.gregorian.date_of(last + 1) == first_gregorian(place)
+  expect place.last_julian_date() == listing_of(place).last_julian
+  expect place.first_gregorian_date() == first_gregorian(place)
   for calendar in Calendar.all {
     for day in last - 20..=last + 20 { expect_as_listed(place, calendar, day) }
   }

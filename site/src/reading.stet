@@ -1,6 +1,7 @@
 // The ways in which a heading can be read as a day that the search found.
 import ./calendar { Calendar, Date, Day }
 import ./clues { Clues, Heading, could_head, could_start, could_write, fits, fits_letter }
+import ./place { Place }
 import ./scan { ascends }
 import ./search { reply_days }
 import ./year_start { YearStart }
@@ -104,6 +105,23 @@ fn written_years(heading: Heading, calendar: Calendar, day: Day) -> List<Written
   }
 
   starts_by_year.map((number, starts) => WrittenYear { number, starts })
+}
+
+// The ticked places in which the heading could have been written on `day`, in this calendar.
+pub fn places_allowing(heading: Heading, calendar: Calendar, day: Day) -> List<Place> {
+  // A place is named, once, just if the heading would fit with only that place ticked.
+  claim every place: Place {
+    fits_there = could_write(Heading { ..heading, places: [place] }, calendar, day)
+    result.count(named => named == place)
+      == if heading.places.has(place) and fits_there { 1 } else { 0 }
+  }
+
+  claim if heading.places.size > 0 and could_write(heading, calendar, day) { result.size > 0 }
+
+  Place.all.filter(
+    place => heading.places.has(place)
+      and Heading { ..heading, places: [place] }.fits_in(calendar, day)
+  )
 }
 
 // The days on which a letter of `day` could have had its reply. There are none if it had no reply.

@@ -16,6 +16,8 @@ li::before {
   text-align: center;
 }
 
+.reply-step .place-note { margin-bottom: 0.25rem; color: var(--muted-foreground) }
+
 .sum { display: block; font-variant-numeric: tabular-nums }
 .sum div { display: flex; justify-content: space-between; align-items: end; gap: 1rem; padding-block: 0.1rem }
 .sum dt { color: var(--muted-foreground); font-weight: inherit }

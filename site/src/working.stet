@@ -2,9 +2,10 @@
 import icons { Icon }
 import ./calendar { Calendar, Day, Month, Weekday, first_gregorian_day, weekday_of }
 import ./citation { citation }
-import ./clues { Clues, Reply }
+import ./clues { Clues, Heading, Reply }
 import ./day_count { Step, calendar_gap, day_count }
-import ./reading { Reading, WrittenYear, answers, letter_readings, readings }
+import ./place { Place }
+import ./reading { Reading, WrittenYear, answers, letter_readings, places_allowing, readings }
 import ./sharing
 import ./wording { date_text, either }
 import ./year_start { YearStart }
@@ -18,6 +19,12 @@ pub view Working(clues: Clues, day: Day) {
       <div class="in-{reading.calendar.name}">
         <h3>"{date_text(reading.date)}, {reading.calendar.label}"</h3>
         <ol>
+          if not clues.heading.places.is_empty() {
+            <li class="place-step">
+              <h4>"Settle the calendar"</h4>
+              <PlaceNotes heading={clues.heading} calendar={reading.calendar} day={day}/>
+            </li>
+          }
           <YearStep reading={reading}/>
           <CountStep reading={reading} day={day}/>
           <WeekdayStep day={day}/>
@@ -30,6 +37,19 @@ pub view Working(clues: Clues, day: Day) {
       </div>
     }
   </section>
+}
+
+view PlaceNotes(heading: Heading, calendar: Calendar, day: Day) {
+  for place in places_allowing(heading, calendar, day) {
+    <p class="place-note">{explain_place(place, calendar)}</p>
+  }
+}
+
+fn explain_place(place: Place, calendar: Calendar) -> Text {
+  match calendar {
+    :julian => "{place.label} kept the Julian calendar until {date_text(place.last_julian_date())}."
+    :gregorian => "{place.label} had used the Gregorian calendar since {date_text(place.first_gregorian_date())}."
+  }
 }
 
 view YearStep(reading: Reading) {
@@ -139,6 +159,9 @@ view ReplyStep(reply: Reply, day: Day, replies: [Day]) {
         "{weekday_of(later).label}, {either(names)} is day {later.with_commas()}, which is "
         "{(later - day).with_noun("day", "days")} later." {year_remark(ways)}
       </p>
+      for way in ways key way.calendar {
+        <PlaceNotes heading={reply.heading} calendar={way.calendar} day={later}/>
+      }
     }
     if replies.size > replies_shown {
       <p>

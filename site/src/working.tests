@@ -196,3 +196,71 @@ test "the Gregorian calendar is in use from 15 October 1582, that day included" 
     "Thursday, 4 October 1582 O.S.",
   ]
 }
+
+const england_kept = "England kept the Julian calendar until 2 September 1752."
+const england_had = "England had used the Gregorian calendar since 14 September 1752."
+
+test "a letter from London is told which calendar England had" {
+  tab = open_tab("/")
+  expect tab.count(css(".place-step")) == 0
+  tab.click("Examples")
+  tab.click("A letter from London")
+  expect tab.texts(css(".place-step p")) == [england_kept]
+  tab.click("Tue 9 Feb 1762")
+  expect tab.texts(css(".place-step p")) == [england_had]
+}
+
+test "a place is named only if it had both the calendar and a start of the year that fits" {
+  letter = HeadingEntry {
+    months: [:february],
+    day: "9",
+    year: "1713",
+    places: [:england, :scotland, :florence],
+  }
+
+  tab = open_letter(letter, 1713, 1714)
+  expect tab.texts(css(".place-step p"))
+    == [england_kept, "Scotland kept the Julian calendar until 2 September 1752."]
+  tab.click("Tue 20 Feb 1714")
+  expect tab.texts(css(".place-step p")) == [england_kept]
+  tab.click("Fri 9 Feb 1714")
+  expect tab.texts(css(".place-step p"))
+    == ["Florence had used the Gregorian calendar since 15 October 1582."]
+}
+
+test "each of a day's two readings has its own places" {
+  letter = HeadingEntry {
+    months: [:february],
+    day: "[12][67]",
+    weekdays: [:tuesday],
+    places: [:france, :russia],
+  }
+
+  tab = open_letter(letter, 1714, 1714)
+  expect tab.texts(css("#working h3, .place-step p")) == [
+    "16 February 1714, Julian",
+    "Russia kept the Julian calendar until 31 January 1918.",
+    "27 February 1714, Gregorian",
+    "France had used the Gregorian calendar since 20 December 1582.",
+  ]
+}
+
+test "each day of a reply is told of the reply's own places" {
+  tab = open_tab(link_to(Entry {
+    letter: HeadingEntry { months: [:september], day: "13", places: [:spain] },
+    from: "1752",
+    to: "1752",
+    has_reply: true,
+    reply: HeadingEntry { places: [:england] },
+    most: "1",
+  }))
+
+  expect tab.texts(css(".place-step p"))
+    == ["Spain had used the Gregorian calendar since 15 October 1582."]
+  expect tab.texts(css(".reply-step p")) == [
+    "Wednesday, 2 September 1752 (Julian) is day 2,361,221, which is 0 days later.",
+    england_kept,
+    "Thursday, 14 September 1752 (Gregorian) is day 2,361,222, which is 1 day later.",
+    england_had,
+  ]
+}
