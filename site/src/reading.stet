@@ -118,9 +118,12 @@ pub fn places_allowing(heading: Heading, calendar: Calendar, day: Day) -> List<P
 
   claim if heading.places.size > 0 and could_write(heading, calendar, day) { result.size > 0 }
 
+  if not heading.fits_in(calendar, day) { return [] }
   Place.all.filter(
     place => heading.places.has(place)
-      and Heading { ..heading, places: [place] }.fits_in(calendar, day)
+      and YearStart.all.any(
+        start => heading.fits_year(start, calendar, day) and place.used(calendar, start, day)
+      )
   )
 }
 
