@@ -113,6 +113,25 @@ pub fn Clues.reads_as(self, calendar: Calendar, day: Day) -> Bool {
   @heading.fits_in(calendar, day) and @years.from <= calendar.year_of(day) <= @years.to
 }
 
+// The letter's places that changed calendar in a year of the range.
+pub fn Clues.changing_places(self) -> List<Place> {
+  claim every place: Place {
+    changed = any day: Day {
+      place.calendar_on(day) == :julian
+        and (any next: Day { next == day + 1 and place.calendar_on(next) == :gregorian })
+        and @years.from <= Calendar.julian.year_of(day) <= @years.to
+    }
+
+    result.count(named => named == place)
+      == if @heading.places.has(place) and changed { 1 } else { 0 }
+  }
+
+  Place.all.filter(
+    place => @heading.places.has(place)
+      and @years.from <= place.last_julian_date().year <= @years.to
+  )
+}
+
 pub fn Years.first_in(self, calendar: Calendar) -> Day { calendar.days_before_year(@from) + 1 }
 
 pub fn Years.last_in(self, calendar: Calendar) -> Day { calendar.days_before_year(@to + 1) }

@@ -5,6 +5,8 @@
   .details > :global(section) { position: sticky; top: 1rem }
 }
 
+.change { color: var(--foreground) }
+
 /* On a phone the dates are below the form, so their count follows the reader down it. */
 .jump { position: sticky; bottom: 0.75rem; align-self: end; border-radius: 2rem; box-shadow: 0 0 0 3px var(--desk) }
 #verdict { outline: 0; scroll-margin-bottom: 70vh }

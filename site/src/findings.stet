@@ -3,9 +3,11 @@ import ./calendar { Day }
 import ./clues { Clues, Years }
 import ./date_list { DateList }
 import ./papers { Papers }
+import ./place { Place }
 import ./remedy_list { RemedyList }
 import ./search { search }
 import ./timeline { Timeline }
+import ./wording { date_text }
 import ./working { Working }
 
 // This outlasts the view, which goes away whenever a clue is half typed.
@@ -25,6 +27,7 @@ pub view Findings(clues: Clues, on.relax: Clues) {
   <section class="panel">
     <hgroup id="verdict" role="status" tabindex="-1">
       <h2>{verdict(@found.days.size)}</h2>
+      for place in clues.changing_places() { <p class="change">{change_text(place)}</p> }
       <p>
         "The search covers every day {span_text(clues.years)}."
         if clues.reply is not none {
@@ -52,6 +55,11 @@ fn verdict(count: Int) -> Text {
     1 => "Only one date fits"
     else => "{count.with_commas()} dates fit"
   }
+}
+
+fn change_text(place: Place) -> Text {
+  (last, first) = (date_text(place.last_julian_date()), date_text(place.first_gregorian_date()))
+  "In {place.label}, {last} was followed by {first}."
 }
 
 fn span_text(years: Years) -> Text {

@@ -2,6 +2,7 @@
 import test_tabs { BrowserTab, css, open_tab }
 import ./entry { Entry, HeadingEntry }
 import ./helpers { link_to }
+import ./place { Place }
 
 with test_tabs
 
@@ -42,7 +43,8 @@ test "England went from Wednesday the 2nd to Thursday the 14th" {
 test "a day that England skipped has five offers, and Back undoes the one that doubts the place" {
   letter = HeadingEntry { months: [:september], day: "5", places: [:england] }
   tab = open_letter(letter, 1752, 1752)
-  expect tab.texts(css("#verdict h2")) == ["No date fits"]
+  expect tab.texts(css("#verdict > *"))[..2]
+    == ["No date fits", "In England, 2 September 1752 was followed by 14 September 1752."]
   expect tab.texts(css("#remedies :is(h3, button)")) == [
     "Start the range in 1751", "Show 1 date", "End the range in 1753", "Show 1 date",
     "Doubt the letter's place", "Show 2 dates", "Doubt the letter's month", "Show 11 dates",
@@ -128,11 +130,11 @@ test "a reply goes by its own day, when the calendar changed while it was awaite
 
 test "Russia was still Julian in 1904" {
   tab = open_letter(HeadingEntry { ..february_9, places: [:england] }, 1904, 1904)
-  expect tab.texts(css("#verdict h2, cite"))
+  expect tab.texts(css("#verdict h2, .change, cite"))
     == ["Only one date fits", "Tuesday, 9 February 1904 N.S."]
   tab.click("England")
   tab.click("Russia")
-  expect tab.texts(css("#verdict h2, cite"))
+  expect tab.texts(css("#verdict h2, .change, cite"))
     == ["Only one date fits", "Monday, 9 February 1904 O.S. (22 February 1904 N.S.)"]
 }
 
@@ -150,4 +152,41 @@ test "the month of a change has only the days that the place had" {
   expect france.texts(css("#verdict h2")) == ["21 dates fit"]
   expect france.texts(css("#dates td"))[16..20]
     == ["Sun 19 Dec 1582", "9 Dec 1582 Julian", "Mon 20 Dec 1582", "20 Dec 1582 Gregorian"]
+}
+
+test "a change of calendar is told just when the range has its year" {
+  (place, year, words) = each(
+    (Place.england, 1752, "In England, 2 September 1752 was followed by 14 September 1752."),
+    (Place.scotland, 1752, "In Scotland, 2 September 1752 was followed by 14 September 1752."),
+    (Place.france, 1582, "In France, 9 December 1582 was followed by 20 December 1582."),
+    (Place.spain, 1582, "In Spain, 4 October 1582 was followed by 15 October 1582."),
+    (Place.florence, 1582, "In Florence, 4 October 1582 was followed by 15 October 1582."),
+    (Place.venice, 1582, "In Venice, 4 October 1582 was followed by 15 October 1582."),
+    (Place.germany, 1700, "In Protestant Germany, 18 February 1700 was followed by 1 March 1700."),
+    (Place.russia, 1918, "In Russia, 31 January 1918 was followed by 14 February 1918."),
+  )
+  tab = open_letter(HeadingEntry { ..february_9, places: [place] }, year - 1, year - 1)
+  expect tab.count(css(".change")) == 0
+  tab.type("To year", "{year}")
+  expect tab.texts(css(".change")) == [words]
+  tab.type("To year", "{year + 1}")
+  tab.type("From year", "{year}")
+  expect tab.texts(css(".change")) == [words]
+  tab.type("From year", "{year + 1}")
+  expect tab.count(css(".change")) == 0
+}
+
+test "each of the letter's changes is told once, and none of the reply's" {
+  tab = open_tab(link_to(Entry {
+    letter: HeadingEntry { ..february_9, places: [:germany, :england, :russia, :england] },
+    from: "1700",
+    to: "1760",
+    has_reply: true,
+    reply: HeadingEntry { places: [:scotland] },
+  }))
+
+  expect tab.texts(css(".change")) == [
+    "In England, 2 September 1752 was followed by 14 September 1752.",
+    "In Protestant Germany, 18 February 1700 was followed by 1 March 1700.",
+  ]
 }
