@@ -4,6 +4,8 @@
 
 :root {
   --radius: 6px;
+  --gutter: clamp(0.6rem, 2vw, 2rem);
+  --count-height: 2.75rem;
   --serif: "Iowan Old Style", "Palatino Linotype", Palatino, Georgia, "Liberation Serif", serif;
   --font-heading: var(--serif);
   --desk: light-dark(#f3eee4, #181512);
@@ -17,6 +19,15 @@
 }
 
 html, body { background: var(--desk) }
+
+/* A field that's scrolled to stops short of the count's bar. */
+@media (max-width: 56rem) {
+  html { scroll-padding-top: calc(var(--count-height) + 2rem) }
+}
+
+@media print {
+  :root { --count-height: 0rem }
+}
 
 /* Each calendar keeps its color wherever it appears. */
 .in-julian { --ink: var(--julian) }

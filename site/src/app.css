@@ -1,4 +1,4 @@
-.page { max-width: 92rem; margin-inline: auto; padding: 1.25rem clamp(0.6rem, 2vw, 2rem) 3rem }
+.page { max-width: 92rem; margin-inline: auto; padding: 1.25rem var(--gutter) 3rem }
 
 header {
   display: flex;
@@ -19,7 +19,8 @@ main { display: grid; grid-template-columns: 23rem minmax(0, 1fr); gap: 1.25rem;
 .example strong { color: var(--foreground) }
 
 @media (max-width: 56rem) {
-  /* The findings join the form in one column, so that the letter's picture can come first. */
-  main { display: flex; flex-direction: column; align-items: stretch; container-type: inline-size }
+  /* The findings join the form in one column. Its first three rows are the count of dates, the
+     letter's picture and the form. */
+  main { grid-template: var(--count-height) / minmax(0, 1fr); row-gap: 1rem; container-type: inline-size }
   .findings { display: contents; container-type: normal }
 }

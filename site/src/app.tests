@@ -180,6 +180,29 @@ test "the page fits a phone, where a button leads down to the dates" {
   expect tab.bounding_box(css("#dates table")).width < tab.bounding_box(css("#dates")).width
 }
 
+test "on a phone the count stays in view, off the words of the form and the field in use" {
+  set_time_limit(120s)
+  (width, height) = each((320, 568), (390, 800), (800, 400))
+  tab = open_tab("/")
+  tab.resize(width, height)
+  count = tab.bounding_box(css(".jump"))
+  expect 0.0 <= count.y and count.y + count.height <= F64(height)
+  for part in [".papers", ".clues"] { expect not count.overlaps(tab.bounding_box(css(part))) }
+
+  // Going down the form and back up scrolls it both ways.
+  for field in ["To year", "Russia", "25 March before Pisa", "England", "From year", "Day", "Mon"] {
+    tab.focus(field)
+    bar = tab.bounding_box(css(".jump"))
+    expect 0.0 <= bar.y and bar.y + bar.height <= tab.bounding_box(field).y
+    expect bar.y == 0.0 or not bar.overlaps(tab.bounding_box(css(".clues")))
+    expect bar.width >= F64(width) - 20.0
+  }
+
+  // It doesn't follow the reader on into the dates.
+  tab.focus("Copy the date")
+  expect tab.bounding_box(css(".jump")).y < -count.height
+}
+
 test "clicking and typing at random never breaks the page" {
   set_time_limit(5m)
   open_tab("/").run_random_steps(200)

@@ -47,7 +47,9 @@ legend .muted { font-weight: 400 }
   .choice:has(:checked) { border: 3px solid Highlight }
 }
 
-/* It takes the place of the letter's picture, so that the form below hardly moves. */
 @media (max-width: 56rem) {
-  #unfinished { order: -1; gap: 0.4rem }
+  .clues { grid-area: 3 / 1 }
+
+  /* It takes the place of the count and the picture, so that the form below hardly moves. */
+  #unfinished { grid-area: 1 / 1 / 3; gap: 0.4rem; min-height: 11rem }
 }

@@ -21,9 +21,9 @@ pub view Findings(clues: Clues, on.relax: Clues) {
   live chosen: Day? = @found.days.get(@position)
 
   <Papers clues={clues} chosen={@chosen}/>
-  <button class="primary jump" on.click={Window.focus("verdict")}>
-    "{verdict(@found.days.size)} ↓"
-  </button>
+  <div class="jump-track">
+    <button class="jump" on.click={Window.focus("verdict")}>"{verdict(@found.days.size)} ↓"</button>
+  </div>
   <section class="panel">
     <hgroup id="verdict" role="status" tabindex="-1">
       <h2>{verdict(@found.days.size)}</h2>

@@ -52,5 +52,5 @@ figcaption { margin: 0; color: inherit; font: 0.75rem var(--font-sans); opacity:
 }
 
 @media (max-width: 56rem) {
-  .papers { order: -1 }
+  .papers { grid-area: 2 / 1 }
 }
