@@ -66,9 +66,9 @@ pub spec fn Entry.says(self, clues: Clues) -> Bool {
 pub spec fn HeadingEntry.says(self, heading: Heading) -> Bool {
   heading.weekdays == @weekdays
     and heading.months == @months
-    and says_figures(@day, heading.day)
+    and says_figures(@day, :day, heading.day)
     and could_be_between(heading.day, :day, 1, 31)
-    and says_figures(@year, heading.year)
+    and says_figures(@year, :year, heading.year)
     and could_be_between(heading.year, :year, 499, 2101)
     and heading.places == @places
     and heading.calendars == @calendars
@@ -77,8 +77,8 @@ pub spec fn HeadingEntry.says(self, heading: Heading) -> Bool {
 
 spec fn says_number(typed: Str, number: Int) -> Bool { parsed_int(typed.trim()) == some(number) }
 
-spec fn says_figures(typed: Str, figures: Figures) -> Bool {
-  notated(typed.trim().bytes) is some(places) and figures.places == without_idle_zeros(places)
+spec fn says_figures(typed: Str, unit: Unit, figures: Figures) -> Bool {
+  notated(typed.trim().bytes) is some(places) and figures.places == without_idle_zeros(places, unit)
 }
 
 spec fn could_be_between(figures: Figures, unit: Unit, least: Int, most: Int) -> Bool {
@@ -121,16 +121,16 @@ pub fn HeadingEntry.year_figures(self) -> Figures {
 // Returns none unless the figures could be some number from `least` to `most`.
 fn figures_between(typed: Str, unit: Unit, least: Int, most: Int) -> Figures? {
   claim if result is some(figures) {
-    says_figures(typed, figures) and could_be_between(figures, unit, least, most)
+    says_figures(typed, unit, figures) and could_be_between(figures, unit, least, most)
   }
 
   claim every figures: Figures {
-    if says_figures(typed, figures) and could_be_between(figures, unit, least, most) {
+    if says_figures(typed, unit, figures) and could_be_between(figures, unit, least, most) {
       result == figures
     }
   }
 
-  figures = try Figures.read(typed)
+  figures = try Figures.read(typed, unit)
   for number in least..=most {
     if figures.allow(unit, number) { return figures }
   }
@@ -201,6 +201,6 @@ fn entry_for(heading: Heading) -> HeadingEntry {
 }
 
 spec fn can_be_typed(figures: Figures, unit: Unit, least: Int, most: Int) -> Bool {
-  figures.places == without_idle_zeros(figures.places)
+  figures.places == without_idle_zeros(figures.places, unit)
     and could_be_between(figures, unit, least, most)
 }

@@ -8,7 +8,9 @@ fn advice_on(entry: Entry) -> Text {
 
 test "a form reads as its clues" {
   letter = HeadingEntry { weekdays: [:tuesday], months: [:february], day: " 09" }
-  expect Entry { letter, from: "1700 ", to: "1729" }.clues() == tuesday_letter()
+  var expected = tuesday_letter()
+  expected.heading.day.places.insert(0, :one_of([0]))
+  expect Entry { letter, from: "1700 ", to: "1729" }.clues() == expected
 }
 
 test "a day or a year that can't be one is refused" {

@@ -12,10 +12,10 @@ pub data Figures { places: List<Figure> = [] }
 pub type Unit = day | year
 
 // Reads digits, a ? for each smudged one, and brackets round the readings of a doubtful one.
-pub fn Figures.read(typed: Str) -> Figures? {
+pub fn Figures.read(typed: Str, unit: Unit) -> Figures? {
   claim (result is none) == (notated(typed.trim().bytes) is none)
   claim if result is some(figures) and notated(typed.trim().bytes) is some(all) {
-    figures.places == without_idle_zeros(all)
+    figures.places == without_idle_zeros(all, unit)
   }
 
   var places = List<Figure>()
@@ -38,10 +38,10 @@ pub fn Figures.read(typed: Str) -> Figures? {
     }
   }
 
-  // A zero in front, as in 09, adds nothing.
+  // A zero in front of a year adds nothing. One in a day, as in 09, was on the paper, and is drawn.
   spec all = places
-  while places.size > 1 and places[0] == :one_of([0]) {
-    invariant without_idle_zeros(places) == without_idle_zeros(all)
+  while unit == :year and places.size > 1 and places[0] == :one_of([0]) {
+    invariant without_idle_zeros(places, unit) == without_idle_zeros(all, unit)
 
     _ = places.remove(0)
   }
@@ -71,11 +71,11 @@ spec fn any_of(text: [u8]) -> Figure? {
   }
 }
 
-pub spec fn without_idle_zeros(places: [Figure]) -> [Figure] {
-  claim result.size <= 1 or result[0] != :one_of([0])
+pub spec fn without_idle_zeros(places: [Figure], unit: Unit) -> [Figure] {
+  claim unit == :day or result.size <= 1 or result[0] != :one_of([0])
 
-  if places.size > 1 and places[0] == :one_of([0]) {
-    without_idle_zeros(places[1..])
+  if unit == :year and places.size > 1 and places[0] == :one_of([0]) {
+    without_idle_zeros(places[1..], unit)
   } else {
     places
   }

@@ -1,5 +1,5 @@
 fn allowed(unit: Unit, typed: Str, from: Int, to: Int) -> List<Int> {
-  figures = Figures.read(typed) else panic("{typed} should read")
+  figures = Figures.read(typed, unit) else panic("{typed} should read")
   List.filled_by(to - from + 1, i => from + i).filter(number => figures.allow(unit, number))
 }
 
@@ -30,9 +30,11 @@ expect allowed(:day, " ", 1, 31).size == 31
 expect allowed(:day, " 09 ", 1, 31) == [9]
 
 test "anything else doesn't read" {
-  expect Figures.read(each("9th", "1[2", "1[]", "1]", "[?]", "-1", "1 2", "é")) is none
+  expect Figures.read(each("9th", "1[2", "1[]", "1]", "[?]", "-1", "1 2", "é"), each(Unit.all))
+    is none
 }
 
-test "figures are typed back in their shortest form" {
-  expect Figures.read(" 0[1]?[38] ").map(figures => figures.typed()) == "1?[38]"
+test "figures are typed back in their shortest form, but a day keeps its zero" {
+  expect Figures.read(" 0[1]?[38] ", :year).map(figures => figures.typed()) == "1?[38]"
+  expect Figures.read(" 0[1] ", :day).map(figures => figures.typed()) == "01"
 }

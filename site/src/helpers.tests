@@ -12,7 +12,10 @@ pub fn gregorian(day: Int, month: Month, year: Int) -> Day {
   Calendar.gregorian.day_of(Date { year, month, day })
 }
 
-pub fn legible(typed: Str) -> Figures { Figures.read(typed) else panic("{typed} should read") }
+// The figures are kept just as typed, as a day's are.
+pub fn legible(typed: Str) -> Figures {
+  Figures.read(typed, :day) else panic("{typed} should read")
+}
 
 // A letter of 1700 to 1729 that's headed only "Tuesday, February 9".
 pub fn tuesday_letter() -> Clues {

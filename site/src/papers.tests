@@ -36,3 +36,27 @@ test "a day that's 09 or 19 is found both ways, and its zero is filled in" {
   expect tab.texts(css(".row-link")) == ["Tue 9 Feb 1700", "Tue 20 Feb 1703", "Tue 19 Feb 1704"]
   expect tab.texts(css(".dateline")) == ["Tuesday, February 09, 1700"]
 }
+
+test "a day is drawn with the zero that was typed, and a year without" {
+  tab = open_tab("/")
+  tab.type("Year as written", "01700")
+  for (day, smudges) in [("09", 0), ("0?", 1), ("?9", 1)] {
+    tab.type("Day", day)
+    tab.click("Tue 9 Feb 1700")
+    expect tab.texts(css(".dateline")) == ["Tuesday, February 09, 1700"]
+    expect tab.count(css(".smudge")) == smudges
+  }
+}
+
+test "a reply's zero is drawn too, and both outlast an offer" {
+  tab = open_tab("/")
+  tab.type("Day", "09")
+  tab.click("Add a reply")
+  tab.click("The letter was answered")
+  tab.click("Jun")
+  tab.type("Day", "01")
+  expect tab.texts(css(".dateline")) == ["Tuesday, February 09, 17??", "???, June 01, ??"]
+  tab.click(css("#remedies button[aria-label*=delay]"))
+  expect tab.value("Day") == "01"
+  expect tab.texts(css(".dateline .word:nth-child(3)")) == ["09,", "01,"]
+}

@@ -2,7 +2,7 @@
 import ./calendar { Calendar, Day }
 import ./clues { Clues, Heading, could_write, fits }
 import ./entry { Entry, HeadingEntry }
-import ./figures { Figure, Figures, lines_up, notated, without_idle_zeros }
+import ./figures { Figure, Figures, notated }
 
 // Put a ? for any figures in the day of a letter or its reply, and the form is still accepted, and
 // still has every date that it had.
@@ -39,25 +39,11 @@ proof fn heading_loses_no_day(clear: HeadingEntry, smudged: HeadingEntry, headin
     }
   }
 
-  if notated(clear.day.trim().bytes) is some(before)
-      and notated(smudged.day.trim().bytes) is some(after)
-      and Figures.read(smudged.day) is some(figures) {
+  if Figures.read(smudged.day, :day) is some(figures) {
     prove every number in 1..=31 {
       if heading.day.allow(:day, number) { figures.allow(:day, number) }
-    } by {
-      idle_zeros_change_nothing(before, number)
-      idle_zeros_change_nothing(after, number)
     }
 
     prove smudged.says(Heading { ..heading, day: figures })
   }
-}
-
-proof fn idle_zeros_change_nothing(places: [Figure], number: Int) {
-  require 1 <= number <= 31
-  claim lines_up(without_idle_zeros(places), :day, "{number}".bytes)
-    == lines_up(places, :day, "{number}".bytes)
-  claim (without_idle_zeros(places).size == 0) == (places.size == 0)
-
-  if places.size > 1 { idle_zeros_change_nothing(places[1..], number) }
 }
