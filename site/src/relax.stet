@@ -47,6 +47,7 @@ pub fn remedies(clues: Clues) -> List<Remedy> {
   claim terminates
   claim never panics except ["deep recursion"]
 
+  nothing_fits = search(clues).days.is_empty()
   var found = List<Remedy>()
   for at, clue in every_clue {
     // The proof is found without this, but slowly.
@@ -55,7 +56,7 @@ pub fn remedies(clues: Clues) -> List<Remedy> {
         == (every_clue[..at].has(other) and could_help(clues, other))
     }
 
-    if remedy_for(clues, clue) is some(remedy) { found.push(remedy) }
+    if remedy_for(clues, clue, nothing_fits) is some(remedy) { found.push(remedy) }
   }
 
   found
@@ -120,7 +121,8 @@ spec fn goes_no_further_than_needed(clues: Clues, remedy: Remedy) -> Bool {
   }
 }
 
-fn remedy_for(clues: Clues, clue: Clue) -> Remedy? {
+fn remedy_for(clues: Clues, clue: Clue, nothing_fits: Bool) -> Remedy? {
+  proved require if nothing_fits { not has_date(clues) }
   claim (result is not none) == could_help(clues, clue)
   claim if result is some(remedy) {
     remedy.clue == clue and keeps_its_word(remedy) and relaxes(clues, clue, remedy.clues)
@@ -138,6 +140,9 @@ fn remedy_for(clues: Clues, clue: Clue) -> Remedy? {
   } by {
     keeps_a_date(other, clue, relaxed(clues, clue, full_stretch))
   }
+
+  // A clue that was never given can't be to blame, so it costs no search.
+  if nothing_fits and relaxed(clues, clue, full_stretch) == clues { return none }
 
   var best = try attempt(clues, clue, full_stretch)
   if clue is :letter(_) | :reply(_) | :whole_reply { return best }

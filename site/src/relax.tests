@@ -6,7 +6,7 @@ fn offered(clues: Clues) -> List<(Clue, Int)> {
 }
 
 fn remedy(clues: Clues, clue: Clue) -> Remedy {
-  remedy_for(clues, clue) else panic("it should be offered")
+  remedies(clues).first_where(it => it.clue == clue) else panic("it should be offered")
 }
 
 test "only the clues that would help are offered" {
