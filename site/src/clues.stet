@@ -116,20 +116,25 @@ pub fn Clues.reads_as(self, calendar: Calendar, day: Day) -> Bool {
 // The letter's places that changed calendar in a year of the range.
 pub fn Clues.changing_places(self) -> List<Place> {
   claim every place: Place {
-    changed = any day: Day {
-      place.calendar_on(day) == :julian
-        and (any next: Day { next == day + 1 and place.calendar_on(next) == :gregorian })
-        and @years.from <= Calendar.julian.year_of(day) <= @years.to
-    }
-
-    result.count(named => named == place)
-      == if @heading.places.has(place) and changed { 1 } else { 0 }
+    result.has(place) == (@heading.places.has(place) and changes_within(place, @years))
   }
 
-  Place.all.filter(
-    place => @heading.places.has(place)
-      and @years.from <= place.last_julian_date().year <= @years.to
-  )
+  Place.all.filter(place => @heading.places.has(place) and @years.has_change_of(place))
+}
+
+spec fn changes_within(place: Place, years: Years) -> Bool {
+  opaque
+
+  any eve: Day {
+    years.first_in(:julian) <= eve <= years.last_in(:julian)
+      and place.calendar_on(eve) != place.calendar_on(eve + 1)
+  }
+}
+
+fn Years.has_change_of(self, place: Place) -> Bool {
+  claim result == changes_within(place, self)
+
+  @from <= place.last_julian_date().year <= @to
 }
 
 pub fn Years.first_in(self, calendar: Calendar) -> Day { calendar.days_before_year(@from) + 1 }

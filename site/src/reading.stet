@@ -109,22 +109,27 @@ fn written_years(heading: Heading, calendar: Calendar, day: Day) -> List<Written
 
 // The ticked places in which the heading could have been written on `day`, in this calendar.
 pub fn places_allowing(heading: Heading, calendar: Calendar, day: Day) -> List<Place> {
-  // A place is named, once, just if the heading would fit with only that place ticked.
+  // A place is named just if it's ticked, and the heading would fit with only that one ticked.
   claim every place: Place {
-    fits_there = could_write(Heading { ..heading, places: [place] }, calendar, day)
-    result.count(named => named == place)
-      == if heading.places.has(place) and fits_there { 1 } else { 0 }
+    result.has(place)
+      == (heading.places.has(place)
+        and could_write(Heading { ..heading, places: [place] }, calendar, day))
   }
 
   claim if heading.places.size > 0 and could_write(heading, calendar, day) { result.size > 0 }
 
-  if not heading.fits_in(calendar, day) { return [] }
-  Place.all.filter(
-    place => heading.places.has(place)
-      and YearStart.all.any(
-        start => heading.fits_year(start, calendar, day) and place.used(calendar, start, day)
-      )
-  )
+  Place.all.filter(place => heading.places.has(place) and fits_there(heading, place, calendar, day))
+}
+
+fn fits_there(heading: Heading, place: Place, calendar: Calendar, day: Day) -> Bool {
+  claim if heading.places.has(place) {
+    result == could_write(Heading { ..heading, places: [place] }, calendar, day)
+  }
+
+  heading.fits_in(calendar, day)
+    and YearStart.all.any(
+      start => heading.fits_year(start, calendar, day) and place.used(calendar, start, day)
+    )
 }
 
 // The days on which a letter of `day` could have had its reply. There are none if it had no reply.
