@@ -215,7 +215,7 @@ test "a place is named only if it had both the calendar and a start of the year 
     months: [:february],
     day: "9",
     year: "1713",
-    places: [:england, :scotland, :florence],
+    places: [:england, :scotland, :florence, :england],
   }
 
   tab = open_letter(letter, 1713, 1714)
