@@ -67,6 +67,9 @@ Sweden among them, aren't known, so for those tick none.
   - Each of those days has a reading, and has one in just the calendars in which the letter fits. A
     reading has just the written years that fit, each with just the starts of the year that give it.
     A day's replies are just those that fit within the delay.
+  - A place allows just the calendars and starts of the year that the table gives it, as `was_custom`
+    in place.stet defines. Several places allow just what one of them would alone. With none ticked,
+    a heading fits by its other clues alone.
   - Each day is under one mark of the timeline for each calendar that it has a reading in.
   - Each custom puts the year on a date that `year_by_custom` in year_start.stet gives. It goes up
     by one on the writer's new year's day, and on no other.
@@ -74,11 +77,24 @@ Sweden among them, aren't known, so for those tick none.
     Julian calendar and by the epacts in the Gregorian. It's from 22 March to 25 April.
 - Only tested: that those definitions agree with history and with the rules below. Every Easter up
   to 2105, from Julian 500 and Gregorian 1583, is compared with Python's dateutil. Generated forms
-  are compared with an almanac that's written out a day at a time, for four spans of two years, with
-  every start of the year, and with and without a reply.
+  are compared with an almanac that's written out a day at a time, for five spans of two years, with
+  every start of the year, and with and without places and a reply. The places are compared with a
+  copy of the table's own words at both ends of every year, and on every day of the three years around
+  each change.
 - Only tested: that each box and field sets the clue on its label, the advice for a mistake, keeping
   the clues in the address, that Back brings back clues that were replaced, and that the pages of the
   list have every date between them.
+
+**In any one place, every day has exactly one calendar and at least one written year.**
+
+- Proved, for a heading that has only its place: every day has one reading, with a written year. A
+  range lists the day just when it has that reading's year, so no day is lost. Counted from
+  1 January, a place's dates only go forward, so none is doubled. A date *as written* can still come
+  twice, as when the year began at Easter.
+- Proved: the places that are handed to the day counting are just the ticked ones that allow the
+  reading. Those handed to the note below the count are just the letter's that changed calendar in the
+  range.
+- Only tested: the sentences about them, their dates, and that each is said once.
 
 **Smudging a figure of a day that fits never loses that date.**
 
@@ -103,7 +119,7 @@ Sweden among them, aren't known, so for those tick none.
 - Proved: a form that's filled in from an offer reads as that offer's clues, and still holds a reply
   that was set aside.
 - Only tested: that offers appear just when nothing fits, each once, and that each one's words and
-  button belong to its clue. All seventeen kinds are taken on the page. An offer's dates say what
+  button belong to its clue. All nineteen kinds are taken on the page. An offer's dates say what
   the doubted part of a heading would have been.
 
 **Where the proofs stop.** All that's drawn is only tested: the list, where the timeline puts its
@@ -115,11 +131,13 @@ sum that isn't proved safe is checked at run time.
 Some of the words are tested widely. The Easter that's named and the words "with a leap day" are
 checked for every year from 500 to 2100. A citation's years are compared with the almanac's, for each
 start of the year and each pair of them. The words on what the range counts are looked for in four
-sizes of window.
+sizes of window. The form's fit is checked in five, and the phone's bar with the count of dates in
+three.
 
 **Speed.** The search is proved to try no day in a wrong month, or more than a year from any that the
 figures allow. Times are only measured. The page freezes while it finds the offers. In the widest
-range that took a second or two, or five to nine when both headings were nearly blank.
+range that took a second or two, or three to five when both headings were nearly blank, with or
+without places.
 
 ## What the brief left open
 
@@ -148,6 +166,8 @@ range that took a second or two, or five to nine when both headings were nearly 
 - Each end of the range and of the delay counts as one clue, and so does the reply as a whole.
 - The places under the starts of the year are only hints, and it's "Written in" that applies the
   table. The page doesn't know regnal years or other eras.
+- The advice for a double year such as 1713/4 is to give 1714 and tick only 1 January. That rules out a
+  place whose year didn't yet begin then, such as Florence. There, give 1713 and tick no start.
 - It doesn't know Sweden's calendar of 1700 to 1712. Taken as Julian, such a letter comes out a day
   late, and the real 30 February 1712 fits nothing.
 
@@ -157,18 +177,19 @@ It's in site/src, and the rules have no vars or views.
 
 | For | Files |
 |-|-|
-| Calendars | calendar, calendar_laws, easter, year_start |
+| Calendars | calendar, calendar_laws, easter, year_start, place, place_laws |
 | Clues | figures, clues, entry, smudge_laws, examples |
 | Finding dates | scan, search, relax |
 | Working out what to show | reading, day_count, dateline, citation, timeline_layout, wording |
 | State and views | app, sharing, clue_form, findings, papers, timeline, date_list, working, remedy_list |
 
-The slow model is in almanac.tests, and dateutil's Easters are in golden/.
+The slow model is in almanac.tests and gazetteer.tests, and dateutil's Easters are in golden/.
 
 The page uses Stet's look, data_table, tabs, menus, toasts, tooltips and icons. It leaves out three
 parts that might have fitted:
 
-- combobox's MultiSelect, since seven weekdays or twelve months are quicker to tick when all are in view;
+- combobox's MultiSelect, since seven weekdays, twelve months or eight places are quicker to tick when
+  all are in view;
 - range_slider, since exact years are hard to hit on a scale of 1,600;
 - zoomable, since it would enlarge the timeline's marks with their gaps. Narrowing the range zooms in.
 
