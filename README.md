@@ -9,10 +9,18 @@ with no server. It's written in Stet, whose pages are experimental.
     stet test           # runs the tests, some of them in Chromium
     stet release        # writes the site to site/dist
 
+## A question for the owner
+
+Should `2?th` leave out the 21st, 22nd and 23rd? The ticket on endings says so, but it also reads
+`22th` as the 22nd. Smudging that figure would then lose the date, which a rule below forbids. The
+rule was kept, so th rules out no day when the only doubt is a `?`. To have `2?th` leave those days
+out, either that rule needs an exception, or `22th` has to be refused.
+
 ## Using it
 
 1. Tick each weekday and month that the heading might say, and type its day and year. Write `?` for
-   a smudged figure and `[17]` for a 1 or a 7. Leave out whatever you can't read.
+   a smudged figure and `[17]` for a 1 or a 7. A day may have its ending, as in `9th` or `2?d`. Leave
+   out whatever you can't read.
 2. Give a range of years, and tick each place where it might have been written. If you know more,
    tick the calendars that the writer might have used, and the days on which their year might have
    begun.
@@ -24,6 +32,30 @@ with no server. It's written in Stet, whose pages are experimental.
 The clues are kept in the address, so a bookmark or a link brings them back. **Examples** has seven
 letters to try. When an example, an offer or **New letter** replaces the clues, the browser's Back
 button brings back the ones that were there.
+
+## A day's ending
+
+The day of a letter or a reply may have an ending straight after its figures, in small letters or
+capitals. A year takes none.
+
+| Ending | Its days |
+|-|-|
+| st | 1, 21 and 31 |
+| nd | 2 and 22 |
+| rd | 3 and 23 |
+| d | 2, 3, 22 and 23 |
+| th | any other |
+
+- An ending keeps just its own days, of those that the figures allow.
+- Old writers often put "22th" or "31th", so th goes with any day whose figures are all legible. It
+  still does when some of them are a `?`, so `2?th` is any day from 20 to 29. Where a figure has
+  several readings in brackets, th keeps to the table, so `2[24]th` is only 24.
+- An ending that goes with no day that the figures allow, as in `9st`, `1?nd` or `2[23]th`, is told "No
+  day has those figures and that ending." Any other mistake gets the usual advice for a day.
+- The picture shows the ending after the day, raised and in small letters. The list, the day counting
+  and the citation don't show it.
+- The ending is part of the day's clue. Doubting the day drops it. Links keep it, and so does every
+  other offer, which puts it back in small letters.
 
 ## Where it was written
 
@@ -47,7 +79,8 @@ button brings back the ones that were there.
 - The day counting names each ticked place that allows a reading. If one of the letter's places
   changed calendar in a year of the range, the page says so below the count of dates.
 - A heading's places are one clue. The offer to doubt it unticks them all, and says which calendar
-  and start of the year its dates would need. Every other offer keeps them.
+  and start of the year its dates would need, or "any start of the year" if all seven would do. Every
+  other offer keeps them.
 
 The table has limits. It simplifies local custom, which could differ from town to town and from one
 office to the next. A traveler might keep the calendar of home, so tick that place too. Other places,
@@ -95,6 +128,9 @@ Sweden among them, aren't known, so for those tick none.
   reading. Those handed to the note below the count are just the letter's that changed calendar in the
   range.
 - Only tested: the sentences about them, their dates, and that each is said once.
+
+**A day typed without an ending goes by its figures alone, and an ending never adds a date that they
+rule out.**
 
 **Smudging a figure of a day that fits never loses that date.**
 
