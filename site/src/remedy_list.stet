@@ -4,6 +4,7 @@ import ./clues { Clues }
 import ./reading { Reading, answers, letter_readings, readings }
 import ./relax { Part, Remedy, remedies }
 import ./wording { date_text, either }
+import ./year_start { YearStart }
 
 const dates_shown = 2
 
@@ -95,6 +96,7 @@ fn year_note(reading: Reading, doubted: Part?) -> Text {
     some(:year) => ", written {either(reading.years.map(year => "{year.number}"))}"
     some(:year_start | :place) => {
       starts = reading.years.flat_map(year => year.starts.map(start => "{start.label}"))
+      if starts.size == YearStart.all.size { return ", any start of the year" }
       ", year from {either(starts)}"
     }
     else => ""

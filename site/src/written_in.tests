@@ -3,6 +3,7 @@ import test_tabs { BrowserTab, css, open_tab }
 import ./entry { Entry, HeadingEntry }
 import ./helpers { link_to }
 import ./place { Place }
+import ./year_start { YearStart }
 
 with test_tabs
 
@@ -68,6 +69,17 @@ fn offer(tab: BrowserTab, proposal: Str) -> List<Text> {
   tab.texts(css("#remedies li:nth-child({at + 1}) :is(p, button)"))
 }
 
+test "an offer says so where any start of the year would do, and lists them where one wouldn't" {
+  letter = HeadingEntry { months: [:september], day: "5", places: [:england] }
+  tab = open_letter(letter, 1752, 1752)
+  expect offer(tab, "Doubt the letter's place")[0]
+    == "Tuesday, 5 September 1752 (Gregorian, any start of the year)"
+
+  six = open_letter(HeadingEntry { ..letter, year_starts: YearStart.all[..6] }, 1752, 1752)
+  expect offer(six, "Doubt the letter's place")[0]
+    == "Tuesday, 5 September 1752 (Gregorian, year from 1 January, 25 March, 1 March, Easter, 25 December or 1 September)"
+}
+
 test "one written year is a different day in England, Scotland and France" {
   letter = HeadingEntry { ..february_9, year: "1713" }
   england = open_letter(HeadingEntry { ..letter, places: [:england] }, 1710, 1720)
@@ -111,7 +123,7 @@ test "a reply goes by its own places" {
   tab.click("Spain")
   expect tab.texts(css("#verdict h2")) == ["No date fits"]
   expect offer(tab, "Doubt the reply's place") == [
-    "Tuesday, 9 February 1712 (Gregorian), answered on Monday, 4 February 1712 (Julian, year from 1 January, 25 December, 1 September, 25 March before, 25 March, 1 March or Easter)",
+    "Tuesday, 9 February 1712 (Gregorian), answered on Monday, 4 February 1712 (Julian, any start of the year)",
     "Show 1 date",
   ]
 }
