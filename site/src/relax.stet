@@ -85,6 +85,7 @@ spec fn gives_up(heading: Heading, part: Part?, looser: Heading) -> Bool {
   looser.weekdays == (if part == :weekday { [] } else { heading.weekdays })
     and looser.months == (if part == :month { [] } else { heading.months })
     and looser.day.places == (if part == :day { [] } else { heading.day.places })
+    and looser.ending == (if part == :day { none } else { heading.ending })
     and looser.year.places == (if part == :year { [] } else { heading.year.places })
     and looser.places == (if part == :place { [] } else { heading.places })
     and looser.calendars == (if part == :calendar { [] } else { heading.calendars })
@@ -216,7 +217,7 @@ fn relaxed(clues: Clues, clue: Clue, stretch: Stretch) -> Clues {
 fn forget(edit heading: Heading, part: Part) {
   match part {
     :weekday => heading.weekdays = []
-    :day => heading.day = Figures {}
+    :day => (heading.day, heading.ending) = (Figures {}, none)
     :month => heading.months = []
     :year => heading.year = Figures {}
     :calendar => heading.calendars = []

@@ -45,6 +45,23 @@ test "the delay is too, and a reply can be set aside" {
   expect remedy(clues, :reply(:day)).clues.reply?.heading == Heading { ..heading, day: legible("") }
 }
 
+test "doubting the day drops its ending, and every other offer keeps it" {
+  // Julian 22 and 23 March 1720 were a Tuesday and a Wednesday.
+  heading = Heading {
+    weekdays: [:monday],
+    months: [:march],
+    day: legible("2?"),
+    ending: :d,
+    places: [:england],
+  }
+
+  clues = Clues { heading, years: Years { from: 1720, to: 1720 } }
+  expect remedies(clues).map(it => (it.clue, it.clues.heading.ending)) == [
+    (:letter(:weekday), some(:d)), (:letter(:day), none), (:letter(:month), some(:d)),
+    (:first_year, some(:d)), (:last_year, some(:d)),
+  ]
+}
+
 test "nothing is offered when two clues are wrong" {
   heading = Heading { months: [:february], day: legible("30"), year: legible("1650") }
   expect offered(Clues { heading, years: Years { from: 1700, to: 1729 } }) == []

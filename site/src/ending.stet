@@ -1,0 +1,33 @@
+// The letters after a day's figures, as in 9th or 22d.
+import ./figures { Figures }
+
+pub type Ending = st | nd | rd | d | th
+
+// Whether a day that's written with these figures and this ending could be that day of the month.
+pub fn Ending.goes_with(self, figures: Figures, day: Int) -> Bool {
+  claim if 1 <= day <= 31 { result == could_end(self, figures, day) }
+
+  match self {
+    :st => day is 1 | 21 | 31
+    :nd => day is 2 | 22
+    :rd => day is 3 | 23
+    :d => day is 2 | 3 | 22 | 23
+
+    // Old writers put 22th too. That has to hold for 2?th, or a smudge would lose the date.
+    :th => day is not 1 | 2 | 3 | 21 | 22 | 23 | 31 or not figures.has_brackets()
+  }
+}
+
+// The same by English grammar, in which the last digit decides, except in the teens.
+spec fn could_end(ending: Ending, figures: Figures, day: Int) -> Bool {
+  last = if day / 10 == 1 { 0 } else { day % 10 }
+  match ending {
+    :st => last == 1
+    :nd => last == 2
+    :rd => last == 3
+    :d => last == 2 or last == 3
+    :th => last == 0
+      or last > 3
+      or every figure in figures.places { figure is :smudged | :one_of([_]) }
+  }
+}
