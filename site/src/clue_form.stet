@@ -88,8 +88,10 @@ view DateFields(edit heading: HeadingEntry) {
   <div class="pair">
     <label>"Day" <FiguresField name="day" typed={edit @heading.day}/></label>
     <label>"Year as written" <FiguresField name="year" typed={edit @heading.year}/></label>
-    <small>"Type ? for a smudged figure, or [17] for a 1 or a 7."</small>
-    <Advice text={advice_on(() => @heading.day_figures())}/>
+    <small>
+      "Type ? for a smudged figure, or [17] for a 1 or a 7. A day may have its ending, as in 9th or 2?d."
+    </small>
+    <Advice text={advice_on(() => @heading.day_and_ending())}/>
     <Advice text={advice_on(() => @heading.year_figures())}/>
   </div>
 }

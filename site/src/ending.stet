@@ -1,5 +1,5 @@
 // The letters after a day's figures, as in 9th or 22d.
-import ./figures { Figures }
+import ./figures { Figures, notated }
 
 pub type Ending = st | nd | rd | d | th
 
@@ -30,4 +30,27 @@ spec fn could_end(ending: Ending, figures: Figures, day: Int) -> Bool {
       or last > 3
       or every figure in figures.places { figure is :smudged | :one_of([_]) }
   }
+}
+
+// Parts a typed day into its figures and any ending, which has to come straight after them.
+pub fn cut_ending(typed: Str) -> (Str, Ending?) {
+  text = typed.trim()
+  for ending in Ending.all {
+    at = text.size - ending.name.size
+    follows_figure = at > 0 and text[at - 1] is '0'..='9' | '?' | ']'
+    if follows_figure and text.bytes[at..].equals_no_case_ascii(ending.name) {
+      return (text[..at], ending)
+    }
+  }
+
+  (text, none)
+}
+
+// Whether some text is just these figures, and then just this ending in letters of either case.
+pub spec fn spells_day(text: [u8], figures: Figures, ending: Ending?) -> Bool {
+  some(letters) = ending else return notated(text) == some(figures.places)
+  at = text.size - letters.name.size
+  at > 0
+    and notated(text[..at]) == some(figures.places)
+    and text[at..].equals_no_case_ascii(letters.name)
 }

@@ -4,6 +4,7 @@ import ./calendar { Calendar, Month, Weekday }
 import ./clues {
   Clues, Delay, Heading, Reply, Wait, Year, Years, earliest_year, latest_year, longest_delay,
 }
+import ./ending { Ending, cut_ending, spells_day }
 import ./figures { Figures, Unit, notated, without_idle_zeros }
 import ./place { Place }
 import ./relax { Clue, relaxes }
@@ -66,8 +67,8 @@ pub spec fn Entry.says(self, clues: Clues) -> Bool {
 pub spec fn HeadingEntry.says(self, heading: Heading) -> Bool {
   heading.weekdays == @weekdays
     and heading.months == @months
-    and says_figures(@day, :day, heading.day)
-    and could_be_between(heading.day, :day, 1, 31)
+    and spells_day(@day.trim().bytes, heading.day, heading.ending)
+    and could_be_a_day(heading.day, heading.ending)
     and says_figures(@year, :year, heading.year)
     and could_be_between(heading.year, :year, 499, 2101)
     and heading.places == @places
@@ -85,16 +86,25 @@ spec fn could_be_between(figures: Figures, unit: Unit, least: Int, most: Int) ->
   any number: Int { least <= number <= most and figures.allow(unit, number) }
 }
 
+spec fn could_be_a_day(figures: Figures, ending: Ending?) -> Bool {
+  any day in 1..=31 {
+    figures.allow(:day, day)
+      and if ending is some(letters) { letters.goes_with(figures, day) } else { true }
+  }
+}
+
 pub fn HeadingEntry.heading(self) -> Heading {
   claim if succeeds { @says(result) }
   claim every heading: Heading {
     if @says(heading) { succeeds and result == heading }
   }
 
+  (day, ending) = @day_and_ending()
   Heading {
     weekdays: @weekdays,
     months: @months,
-    day: @day_figures(),
+    day,
+    ending,
     year: @year_figures(),
     places: @places,
     calendars: @calendars,
@@ -102,9 +112,16 @@ pub fn HeadingEntry.heading(self) -> Heading {
   }
 }
 
-pub fn HeadingEntry.day_figures(self) -> Figures {
-  figures_between(@day, :day, 1, 31)
+pub fn HeadingEntry.day_and_ending(self) -> (Figures, Ending?) {
+  (typed, ending) = cut_ending(@day)
+  figures = figures_between(typed, :day, 1, 31)
     else fail Mistake { advice: "Give a day from 1 to 31, such as 9, 1? or 2[38]." }
+  letters = ending else return (figures, none)
+  for day in 1..=31 {
+    if figures.allow(:day, day) and letters.goes_with(figures, day) { return (figures, ending) }
+  }
+
+  fail Mistake { advice: "No day has those figures and that ending." }
 }
 
 pub fn HeadingEntry.year_figures(self) -> Figures {
@@ -185,19 +202,24 @@ pub fn Entry.fill(edit self, clues: Clues) {
 }
 
 fn entry_for(heading: Heading) -> HeadingEntry {
-  claim if can_be_typed(heading.day, :day, 1, 31) and can_be_typed(heading.year, :year, 499, 2101) {
+  claim if can_type_day(heading.day, heading.ending)
+      and can_be_typed(heading.year, :year, 499, 2101) {
     result.says(heading)
   }
 
   HeadingEntry {
     weekdays: heading.weekdays,
     months: heading.months,
-    day: heading.day.typed(),
+    day: heading.day.typed() + (heading.ending?.name else ""),
     year: heading.year.typed(),
     places: heading.places,
     calendars: heading.calendars,
     year_starts: heading.year_starts,
   }
+}
+
+spec fn can_type_day(figures: Figures, ending: Ending?) -> Bool {
+  could_be_a_day(figures, ending) and (ending is none or figures.places.size > 0)
 }
 
 spec fn can_be_typed(figures: Figures, unit: Unit, least: Int, most: Int) -> Bool {

@@ -1,4 +1,4 @@
-import ./helpers { tuesday_letter }
+import ./helpers { legible, tuesday_letter }
 import ./relax { remedies }
 
 fn advice_on(entry: Entry) -> Text {
@@ -14,10 +14,48 @@ test "a form reads as its clues" {
 }
 
 test "a day or a year that can't be one is refused" {
-  day = each("0", "32", "4?", "1??", "?00", "9th")
+  day = each(
+    "0",
+    "32",
+    "4?",
+    "1??",
+    "?00",
+    "nd",
+    "32nd",
+    "0th",
+    "9 th",
+    "9thth",
+    "9t",
+    "9h",
+    "th9",
+    "2[2d]",
+    "9éd",
+  )
   expect advice_on(Entry { letter: HeadingEntry { day } }).starts_with("Give a day")
-  year = each("14", "17?", "2102", "17?44", "MDCC")
+  year = each("14", "17?", "2102", "17?44", "MDCC", "1714th")
   expect advice_on(Entry { letter: HeadingEntry { year } }).starts_with("Give a year")
+}
+
+test "an ending that goes with none of the figures' days is refused as that" {
+  heading = HeadingEntry { day: each("9st", "11st", "1?nd", "22rd", "12d", "2[23]th") }
+  entry = each(Entry { letter: heading }, Entry { has_reply: true, reply: heading })
+  expect advice_on(entry) == "No day has those figures and that ending."
+}
+
+test "an ending may be in small letters or capitals, and is put back in small ones" {
+  (day, figures, ending) = each(
+    ("1st", "1", Ending.st),
+    (" 02ND ", "02", Ending.nd),
+    ("[12]3Rd", "[12]3", Ending.rd),
+    ("2[23]D", "2[23]", Ending.d),
+    ("22th", "22", Ending.th),
+    ("?TH", "?", Ending.th),
+  )
+  var entry = Entry { letter: HeadingEntry { day } }
+  clues = entry.clues()
+  expect clues.heading == Heading { day: legible(figures), ending }
+  entry.fill(clues)
+  expect entry.letter.day == day.trim().lower_ascii()
 }
 
 test "a day that's accepted is still accepted with its zeros smudged" {
