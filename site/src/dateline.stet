@@ -5,14 +5,15 @@ import ./figures { Figures }
 import ./reading { Reading }
 
 // A smudge holds what's thought to be under it.
-pub type Stroke = clear(Text) | smudge(Text)
+pub type Stroke = clear(Text) | smudge(Text) | raised(Text)
 pub data Guess { day: Day, reading: Reading }
 
 // Gives the weekday, the month, the day and the year, each as a list of strokes.
 pub fn dateline(heading: Heading, guess: Guess?) -> List<List<Stroke>> {
   weekday = word(heading.weekdays.map(it => it.label), guess.map(it => weekday_of(it.day).label))
   month = word(heading.months.map(it => it.label), guess.map(it => it.reading.date.month.label))
-  day = number(heading.day, guess.map(it => it.reading.date.day))
+  var day = number(heading.day, guess.map(it => it.reading.date.day))
+  if heading.ending is some(ending) { day.push(:raised(ending.name)) }
   year = number(heading.year, guess.map(it => it.reading.years[0].number))
   [[weekday, :clear(",")], [month], day + [Stroke.clear(",")], year]
 }

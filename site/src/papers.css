@@ -26,6 +26,7 @@ figcaption { margin: 0; color: inherit; font: 0.75rem var(--font-sans); opacity:
 
 .dateline { margin: 0.3rem 0 0.4rem; font-size: clamp(1.35rem, 6.4cqi, 2.6rem); font-style: italic; line-height: 1.25; text-align: right }
 .dateline small { color: var(--ink); font-size: max(0.45em, 0.8rem); white-space: nowrap }
+.dateline sup { font-size: 0.6em; line-height: 0 }
 .word { white-space: nowrap }
 
 .smudge { position: relative; color: var(--ink, inherit); isolation: isolate }

@@ -31,6 +31,7 @@ view Paper(name: Str, heading: Heading, guess: Guess?, children: view()) {
             match stroke {
               :clear(text) => "{text}"
               :smudge(text) => <span class="smudge">{text}</span>
+              :raised(text) => <sup>{text}</sup>
             }
           }
         </span>

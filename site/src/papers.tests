@@ -1,4 +1,6 @@
 import test_tabs { css, open_tab }
+import ./entry { Entry, HeadingEntry }
+import ./helpers { link_to }
 
 with test_tabs
 
@@ -59,4 +61,25 @@ test "a reply's zero is drawn too, and both outlast an offer" {
   tab.click(css("#remedies button[aria-label*=delay]"))
   expect tab.value("Day") == "01"
   expect tab.texts(css(".dateline .word:nth-child(3)")) == ["09,", "01,"]
+}
+
+test "an ending is drawn after the day as it was typed, but in small letters" {
+  tab = open_tab("/")
+  expect tab.count(css(".dateline sup")) == 0
+  tab.type("Day", each("9th", "9TH"))
+  expect tab.texts(css(".dateline")) == ["Tuesday, February 9th, 1700"]
+  expect tab.texts(css(".dateline sup")) == ["th"]
+  tab.type("Day", "31th")
+  expect tab.texts(css(".dateline")) == ["Tuesday, February 31th, 17??"]
+}
+
+test "a letter and its reply each have their own ending, raised beside the day" {
+  letter = HeadingEntry { months: [:march], day: "2?d", places: [:england] }
+  reply = HeadingEntry { ..letter, day: "3?st" }
+  tab = open_tab(link_to(Entry { letter, from: "1720", to: "1720", has_reply: true, reply }))
+  expect tab.texts(css(".dateline .word:nth-child(3)")) == ["22d,", "31st,"]
+  smudge = tab.bounding_box(css("figure:first-child .word:nth-child(3) .smudge"))
+  ending = tab.bounding_box(css("sup", text: "d"))
+  expect ending.x > smudge.x and ending.height < smudge.height
+  expect ending.y + ending.height < smudge.y + smudge.height * 0.75
 }
