@@ -1,11 +1,12 @@
 .clues { padding-top: 0.6rem }
 .sheet-name { font: 600 1.2rem var(--serif) }
-.fields { display: flex; flex-direction: column; gap: 0.9rem; margin: 0; padding: 0 }
+.fields { display: flex; flex-direction: column; gap: 0.7rem; margin: 0; padding: 0 }
 
 /* The form stays in view only where the window has room for all of it. It scrolls if advice or a
    wide font makes it longer. */
 @media (min-width: 56.01rem) and (min-height: 53rem) {
   .clues { position: sticky; top: 0.5rem; max-height: calc(100vh - 1rem); overflow-y: auto }
+  .clues > :global(*) { flex-shrink: 0 }
 }
 
 .pair { display: grid; grid-template-columns: repeat(2, minmax(0, 1fr)); gap: 0.3rem 0.6rem }

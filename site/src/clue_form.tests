@@ -132,3 +132,18 @@ test "all of the form can be reached, and no tile's words are cut off" {
     expect 0.0 <= form.y and last.y + last.height <= form.y + form.height <= F64(height)
   }
 }
+
+test "a form that's too long for its window scrolls, and doesn't squash its tabs" {
+  set_time_limit(120s)
+  tab = open_tab("/")
+  tab.resize(1400, 1200)
+  (tabs, form) = (css(".clues [role=tablist]"), css(".clues"))
+  (tabs_height, form_height) = (tab.bounding_box(tabs).height, tab.bounding_box(form).height)
+
+  // This is the shortest window in which the form stays in view, and it has room for all but
+  // advice.
+  tab.resize(1400, 848)
+  expect tab.bounding_box(form).height == form_height
+  tab.type("Day", "9st")
+  expect tab.bounding_box(tabs).height == tabs_height
+}
