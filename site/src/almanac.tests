@@ -98,21 +98,21 @@ pub table Era | from: Int {
 // A reply may be dated in the year after those, or in the other calendar's year before.
 const almanacs_by_era = Era.all.map(era => almanacs(era.from - 1, era.from + 2))
 
-pub table Scrawl | typed: Str | days: [Int] {
-  lost           | ""         | []
-  single         | "?"        | [1, 2, 3, 4, 5, 6, 7, 8, 9]
-  ends_in_five   | "?5"       | [5, 15, 25]
-  ends_in_zero   | "?0"       | [10, 20, 30]
-  two_figures    | "??"       | []
-  twenties       | "2[459]"   | [24, 25, 29]
-  first_or_last  | "[03]1"    | [1, 31]
-  any_st | "??st" | [1, 21, 31]
-  any_nd | "??ND" | [2, 22]
-  any_rd | "?3rd" | [3, 23]
-  any_d | "??d" | [2, 3, 22, 23]
-  doubtful_th | "[123][12]th" | [11, 12]
-  legible_th | "22th" | [22]
-  smudged_th | "?2th" | [2, 12, 22]
+pub table Scrawl | typed: Str    | days: [Int] {
+  lost           | ""            | []
+  single         | "?"           | [1, 2, 3, 4, 5, 6, 7, 8, 9]
+  ends_in_five   | "?5"          | [5, 15, 25]
+  ends_in_zero   | "?0"          | [10, 20, 30]
+  two_figures    | "??"          | []
+  twenties       | "2[459]"      | [24, 25, 29]
+  first_or_last  | "[03]1"       | [1, 31]
+  any_st         | "??st"        | [1, 21, 31]
+  any_nd         | "??ND"        | [2, 22]
+  any_rd         | "?3rd"        | [3, 23]
+  any_d          | "??d"         | [2, 3, 22, 23]
+  doubtful_th    | "[123][12]th" | [11, 12]
+  legible_th     | "22th"        | [22]
+  smudged_th     | "?2th"        | [2, 12, 22]
 }
 
 // A written year is counted from the first of its era.

@@ -97,7 +97,8 @@ pub fn Heading.fits_in(self, calendar: Calendar, day: Day) -> Bool {
 
 pub fn Heading.allows_day(self, day: Int) -> Bool {
   claim result
-    == (@day.allow(:day, day) and if @ending is some(ending) { ending.goes_with(@day, day) } else { true })
+    == (@day.allow(:day, day)
+      and if @ending is some(ending) { ending.goes_with(@day, day) } else { true })
 
   @day.allow(:day, day) and (@ending.map(ending => ending.goes_with(@day, day)) else true)
 }

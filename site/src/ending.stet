@@ -34,6 +34,13 @@ spec fn could_end(ending: Ending, figures: Figures, day: Int) -> Bool {
 
 // Parts a typed day into its figures and any ending, which has to come straight after them.
 pub fn cut_ending(typed: Str) -> (Str, Ending?) {
+  claim every figures: Figures {
+    every ending: Ending? {
+      spells_day(typed.trim().bytes, figures, ending)
+        == (notated(result.0.trim().bytes) == some(figures.places) and result.1 == ending)
+    }
+  }
+
   text = typed.trim()
   for ending in Ending.all {
     at = text.size - ending.name.size

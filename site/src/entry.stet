@@ -113,6 +113,18 @@ pub fn HeadingEntry.heading(self) -> Heading {
 }
 
 pub fn HeadingEntry.day_and_ending(self) -> (Figures, Ending?) {
+  claim if succeeds {
+    spells_day(@day.trim().bytes, result.0, result.1) and could_be_a_day(result.0, result.1)
+  }
+
+  claim every figures: Figures {
+    every ending: Ending? {
+      if spells_day(@day.trim().bytes, figures, ending) and could_be_a_day(figures, ending) {
+        succeeds and result == (figures, ending)
+      }
+    }
+  }
+
   (typed, ending) = cut_ending(@day)
   figures = figures_between(typed, :day, 1, 31)
     else fail Mistake { advice: "Give a day from 1 to 31, such as 9, 1? or 2[38]." }

@@ -56,6 +56,8 @@ pub spec fn notated(text: [u8]) -> List<Figure>? {
     every byte in text { byte is '0'..='9' | '?' | '[' | ']' }
   }
 
+  claim if result is not none and text.size > 0 { text[text.size - 1] != '[' }
+
   if text.size == 0 { return some([]) }
   if text[0] == '?' { return [Figure.smudged] + (try notated(text[1..])) }
   if text[0] != '[' { return [try any_of(text[..1])] + (try notated(text[1..])) }
