@@ -93,8 +93,10 @@ Sweden among them, aren't known, so for those tick none.
 - Proved, from what's in the form to the dates that are handed to the views:
   - A form is read as just the clues that it says, and is accepted whenever it says some.
     `Entry.says` in entry.stet defines that, and `notated` in figures.stet defines `?` and `[17]`.
+    `spells_day` in ending.stet defines how a day's ending is typed.
   - A partly legible number matches just those whose figures line up with it, as `lines_up` defines.
     A `?` can be a zero in front of a day, and never of a year.
+  - An ending keeps just the days that `could_end` in ending.stet gives it.
   - The search gives just the days that fit the letter and any reply, earliest first and each once.
     "Fits" is defined by `fits` in clues.stet.
   - Each of those days has a reading, and has one in just the calendars in which the letter fits. A
@@ -111,9 +113,9 @@ Sweden among them, aren't known, so for those tick none.
 - Only tested: that those definitions agree with history and with the rules below. Every Easter up
   to 2105, from Julian 500 and Gregorian 1583, is compared with Python's dateutil. Generated forms
   are compared with an almanac that's written out a day at a time, for five spans of two years, with
-  every start of the year, and with and without places and a reply. The places are compared with a
-  copy of the table's own words at both ends of every year, and on every day of the three years around
-  each change.
+  every start of the year, and with and without endings, places and a reply. The places are compared
+  with a copy of the table's own words at both ends of every year, and on every day of the three years
+  around each change.
 - Only tested: that each box and field sets the clue on its label, the advice for a mistake, keeping
   the clues in the address, that Back brings back clues that were replaced, and that the pages of the
   list have every date between them.
@@ -132,10 +134,16 @@ Sweden among them, aren't known, so for those tick none.
 **A day typed without an ending goes by its figures alone, and an ending never adds a date that they
 rule out.**
 
+- Proved: a day that's only figures is accepted if they could be one from 1 to 31, and allows just the
+  days that they do. Leave the ending off the day of a letter or its reply, and the form is still
+  accepted, and every date that fitted still fits.
+- Only tested: which advice a refused day gets, where the ending is shown, and that links keep it.
+
 **Smudging a figure of a day that fits never loses that date.**
 
 - Proved, for a letter and its reply: put `?` for any figures of the day, and the form is still
-  accepted, and every date that fitted still fits. That includes a zero in front, as in `09`.
+  accepted, and every date that fitted still fits. That includes a zero in front, as in `09`, and a day
+  with an ending, as in `22th`. Brackets aren't a smudge, so `2[24]th` doesn't have the 22nd.
 
 **Converting between calendars and back gives the same day, and the weekday never changes.**
 
@@ -214,7 +222,7 @@ It's in site/src, and the rules have no vars or views.
 | For | Files |
 |-|-|
 | Calendars | calendar, calendar_laws, easter, year_start, place, place_laws |
-| Clues | figures, clues, entry, smudge_laws, examples |
+| Clues | figures, ending, clues, entry, smudge_laws, examples |
 | Finding dates | scan, search, relax |
 | Working out what to show | reading, day_count, dateline, citation, timeline_layout, wording |
 | State and views | app, sharing, clue_form, findings, papers, timeline, date_list, working, remedy_list |
