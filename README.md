@@ -180,8 +180,8 @@ three.
 
 **Speed.** The search is proved to try no day in a wrong month, or more than a year from any that the
 figures allow. Times are only measured. The page freezes while it finds the offers. In the widest
-range that took a second or two, or three to five when both headings were nearly blank, with or
-without places.
+range that took a second or two, or three to six when both headings were nearly blank, with or
+without places or endings.
 
 ## What the brief left open
 

@@ -100,7 +100,8 @@ pub fn Heading.allows_day(self, day: Int) -> Bool {
     == (@day.allow(:day, day)
       and if @ending is some(ending) { ending.goes_with(@day, day) } else { true })
 
-  @day.allow(:day, day) and (@ending.map(ending => ending.goes_with(@day, day)) else true)
+  if @ending is some(ending) and not ending.goes_with(@day, day) { return false }
+  @day.allow(:day, day)
 }
 
 pub fn Heading.fits_year(self, start: YearStart, calendar: Calendar, day: Day) -> Bool {
