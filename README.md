@@ -88,48 +88,53 @@ Sweden among them, aren't known, so for those tick none.
 
 ## The rules, and how they're kept
 
+A *heading* is the date at the top of a letter or a reply, as far as it's legible. A *reading* is one
+way that a real day could have been written: its date in one calendar, with the years that the writer
+might have put. An *offer* is a clue that the page proposes to relax.
+
+The proofs cover what the page works out, from the text in the form to the dates and offers. **How the
+page shows those is only tested:** the list, where the timeline puts its marks, the letter's picture,
+the explanations, the advice and the citation. So are the form's controls, links and the Back button.
+
 **Every date in the range that fits the clues is listed, and no others.**
 
-- Proved, from what's in the form to the dates that are handed to the views:
-  - A form is read as just the clues that it says, and is accepted whenever it says some.
-    `Entry.says` in entry.stet defines that, and `notated` in figures.stet defines `?` and `[17]`.
-    `spells_day` in ending.stet defines how a day's ending is typed.
-  - A partly legible number matches just those whose figures line up with it, as `lines_up` defines.
-    A `?` can be a zero in front of a day, and never of a year.
-  - An ending keeps just the days that `could_end` in ending.stet gives it.
-  - The search gives just the days that fit the letter and any reply, earliest first and each once.
-    "Fits" is defined by `fits` in clues.stet.
-  - Each of those days has a reading, and has one in just the calendars in which the letter fits. A
+- Proved:
+  - The form is read as just what was typed and ticked, and is refused only if it has a mistake
+    (`Entry.says` in entry.stet).
+  - A partly legible number matches just the numbers that its figures could be (`lines_up` in
+    figures.stet). A `?` can be a zero in front of a day, and never of a year.
+  - An ending keeps just the days that "A day's ending" gives it, above (`could_end` in ending.stet).
+    So th rules out no day unless brackets give a choice of figures.
+  - The search finds just the days that fit the letter and any reply, earliest first and each once
+    (`fits` in clues.stet).
+  - Each of those days has a reading in every calendar in which the letter fits, and in no other. A
     reading has just the written years that fit, each with just the starts of the year that give it.
     A day's replies are just those that fit within the delay.
-  - A place allows just the calendars and starts of the year that the table gives it, as `was_custom`
-    in place.stet defines. Several places allow just what one of them would alone. With none ticked,
-    a heading fits by its other clues alone.
-  - Each day is under one mark of the timeline for each calendar that it has a reading in.
-  - Each custom puts the year on a date that `year_by_custom` in year_start.stet gives. It goes up
-    by one on the writer's new year's day, and on no other.
-  - Easter is the first Sunday after the Church's spring full moon, by Dionysius's table in the
-    Julian calendar and by the epacts in the Gregorian. It's from 22 March to 25 April.
-- Only tested: that those definitions agree with history and with the rules below. Every Easter up
-  to 2105, from Julian 500 and Gregorian 1583, is compared with Python's dateutil. Generated forms
-  are compared with an almanac that's written out a day at a time, for five spans of two years, with
-  every start of the year, and with and without endings, places and a reply. The places are compared
-  with a copy of the table's own words at both ends of every year, and on every day of the three years
-  around each change.
-- Only tested: that each box and field sets the clue on its label, the advice for a mistake, keeping
-  the clues in the address, that Back brings back clues that were replaced, and that the pages of the
-  list have every date between them.
+  - A place allows just the calendars and starts of the year that its table gives it (`was_custom` in
+    place.stet). Several places allow just what one of them would alone. With none ticked, a heading
+    fits by its other clues alone.
+  - Each reading belongs to exactly one of the timeline's marks.
+  - Each start of the year gives the written year that its custom does (`year_by_custom` in
+    year_start.stet). That goes up by one on the writer's new year's day, and on no other.
+  - Easter is the first Sunday after the spring full moon in the Church's tables for that calendar.
+    It's from 22 March to 25 April.
+- Only tested: that the definitions named above agree with history and with this README.
+  - Every Easter up to 2105, from Julian 500 and Gregorian 1583, is compared with Python's dateutil.
+  - Generated forms are compared with an almanac that's written out a day at a time, for five spans of
+    two years. They have every start of the year, with and without endings, places and a reply.
+  - The places are compared with a copy of their table at both ends of every year, and on every day of
+    the three years around each change.
+- Only tested: that the pages of the list have every date between them.
 
 **In any one place, every day has exactly one calendar and at least one written year.**
 
-- Proved, for a heading that has only its place: every day has one reading, with a written year. A
-  range lists the day just when it has that reading's year, so no day is lost. Counted from
+- Proved: with one place ticked and no other clue, every day has one reading, with a written year. A
+  range has every day of its years in that place's calendar, so no day is lost. With years counted from
   1 January, a place's dates only go forward, so none is doubled. A date *as written* can still come
   twice, as when the year began at Easter.
-- Proved: the places that are handed to the day counting are just the ticked ones that allow the
-  reading. Those handed to the note below the count are just the letter's that changed calendar in the
-  range.
-- Only tested: the sentences about them, their dates, and that each is said once.
+- Proved: the places picked for the day counting are just the ticked ones that allow that reading.
+  Those picked for the note below the count are just the letter's that changed calendar in the range.
+- Only tested: the sentences about those places, the dates in them, and that each is said once.
 
 **A day typed without an ending goes by its figures alone, and an ending never adds a date that they
 rule out.**
@@ -137,51 +142,52 @@ rule out.**
 - Proved: a day that's only figures is accepted if they could be one from 1 to 31, and allows just the
   days that they do. Leave the ending off the day of a letter or its reply, and the form is still
   accepted, and every date that fitted still fits.
-- Only tested: which advice a refused day gets, where the ending is shown, and that links keep it.
 
 **Smudging a figure of a day that fits never loses that date.**
 
 - Proved, for a letter and its reply: put `?` for any figures of the day, and the form is still
   accepted, and every date that fitted still fits. That includes a zero in front, as in `09`, and a day
-  with an ending, as in `22th`. Brackets aren't a smudge, so `2[24]th` doesn't have the 22nd.
+  with an ending, as in `22th`.
+- That's for `?` alone. Brackets can lose a date: `22th` finds the 22nd, and `2[24]th` doesn't.
 
 **Converting between calendars and back gives the same day, and the weekday never changes.**
 
-- Proved, for Gregorian years 1 to 9999: a date converts to a date that exists, and comes back the
-  same. Both have the same weekday by Zeller's congruence, which shares no arithmetic with the page.
-  One day follows another as in an almanac. The lines of the day counting add up to the day's number.
-  Counting the gap between the calendars on from the Julian date gives the Gregorian one.
-- Only tested: that the dates agree with history, as at the changes of 1582 and 1752.
+- Proved, for Gregorian years 1 to 9999:
+  - A date converts to a date that exists, and comes back the same.
+  - Both have the same weekday by Zeller's congruence, a formula that the page itself doesn't use.
+  - One day follows another as in an almanac.
+  - The lines of the day counting add up to the day's number.
+  - The gap between the calendars is right: count that many days on from the Julian date, and you
+    come to the Gregorian one.
+- Only tested: that each line of the day counting has the figure that its label describes, and that
+  the dates agree with history, as at the changes of 1582 and 1752.
 
 **When nothing fits, the page shows which single clue could be relaxed.**
 
-- Proved: a clue is offered exactly when some way of relaxing it would let a date fit, within the
-  years and delays that the page allows. An offer gives up that clue, or moves that limit outward,
-  and leaves every other as it was, as `relaxes` in relax.stet defines. A range or a delay is
-  stretched no further than it needs. Each offer has at least one date, and has just those that
-  would then fit. Relaxing never loses a date.
-- Proved: a form that's filled in from an offer reads as that offer's clues, and still holds a reply
-  that was set aside.
+- Proved:
+  - A clue is offered exactly when relaxing it would let a date fit, within the years and delays that
+    the page allows.
+  - An offer gives up that whole clue, or moves one end of the range or the delay outward, no further
+    than it needs to. It leaves every other clue as it was (`relaxes` in relax.stet).
+  - An offer has at least one date, and has just those that would then fit. Relaxing never loses a date.
+  - Taking an offer fills in the form with just that offer's clues. A reply that's set aside isn't
+    erased.
 - Only tested: that offers appear just when nothing fits, each once, and that each one's words and
   button belong to its clue. All nineteen kinds are taken on the page. An offer's dates say what
   the doubted part of a heading would have been.
 
-**Where the proofs stop.** All that's drawn is only tested: the list, where the timeline puts its
-marks, the letter's picture, the explanations and the citation. Reading the form, the search, a
-letter's readings and the offers are proved to finish without a panic, given memory and stack
-enough, though not in any set time. Elsewhere a proof covers the calls that return, and an index or a
-sum that isn't proved safe is checked at run time.
+**Crashes.** Reading the form, the search, and finding a letter's readings and the offers are proved
+to finish without a panic, given enough memory and stack. The other proofs say that an answer is right
+if one is given. Any index or sum that isn't proved safe is checked as the page runs.
 
-Some of the words are tested widely. The Easter that's named and the words "with a leap day" are
-checked for every year from 500 to 2100. A citation's years are compared with the almanac's, for each
-start of the year and each pair of them. The words on what the range counts are looked for in four
-sizes of window. The form's fit is checked in five, and the phone's bar with the count of dates in
-three.
+**Words and layout.** The Easter that's named and the words "with a leap day" are tested for every
+year from 500 to 2100. A citation's years are compared with the almanac's, for each start of the year
+and each pair of them. The words on what the range counts are looked for in four sizes of window. The
+form's fit is checked in five, and the phone's bar with the count of dates in three.
 
 **Speed.** The search is proved to try no day in a wrong month, or more than a year from any that the
 figures allow. Times are only measured. The page freezes while it finds the offers. In the widest
-range that took a second or two, or three to six when both headings were nearly blank, with or
-without places or endings.
+range that took a second or two, or three to eight when both headings were nearly blank.
 
 ## What the brief left open
 
