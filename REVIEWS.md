@@ -40,3 +40,49 @@ README.md names each of these, so none counts as a bug. Each could hurt a user, 
 6. **The page freezes while it finds offers.** The worst seen took 8 seconds to load: 500 to 2100, all
    eight places and a year of `????` on both sheets, Monday to Wednesday for the letter, Friday to Sunday
    for the reply, and a delay of 7 to 7. One well-read heading in that range took under a second.
+
+## 8 January 2027, a second review
+
+**No bug was found.** This one looked at what the first left: the words around the dates, and a page
+that has been in use for a while. All of it was tried in the built page, in Chromium:
+
+- About 2,800 random steps with the mouse and keyboard, in three sittings, one of them at a phone's
+  width. They changed earlier clues, picked dates, turned pages, took offers, opened examples, and used
+  Undo, Back and Forward. After about 2,650 of them the page was compared with a separate model: the count,
+  the rows, both pictures, the timeline's marks, the figures and sentences of the day counting, and the
+  citation. All agreed, and nothing was left over from earlier clues.
+- 271 offers to move an end of the range or the delay. Each had the right count, and went no further
+  than it had to.
+- Leaving the page and coming back, Back after a reload, a link with more added to its end, typing in
+  the middle of a field or by an input method, double clicks, taking an offer by keyboard alone, what
+  reaches the clipboard, dark mode, phones from 320 pixels wide, and printing.
+
+### For the owner to decide
+
+None counts as a bug, since an owner could have wanted each. The worst is first, and the six above
+still stand.
+
+1. **An offer names only the earliest reply, as if it were the only one.** Take England, March, `1`,
+   `1720`, in 1720 to 1720, with a reply from England of March, `30`, and a delay of 0 to 20. "Doubt the
+   reply's day of the month" says "answered on Tuesday, 1 March 1720", though any day from the 1st to the
+   21st would do. She may reject it because the paper can't be a 1, when her 30 was really a 20. The
+   other days are mentioned only once the offer is taken. Should it say "or later", as the list says
+   "or more"?
+2. **A lone `?` for a blotted day loses the 10th to the 31st, with no warning.** England, Monday, June,
+   `?`, `1714` gives "Only one date fits", the 7th. With `??` there are four. An earlier ticket asked for
+   this, but the page never says that it takes one `?` to mean a day of one figure.
+3. **A French letter of Easter Eve can come out a year late.** README.md turns that year on the Sunday,
+   but it's usually said to have turned on the Saturday, once the paschal candle was blessed. France,
+   March, `30`, `1499`, in 1495 to 1505, gives "Only one date fits", Monday, 30 March 1500. Easter Eve,
+   Saturday, 30 March 1499, is left out.
+4. **A link doesn't keep the picked date.** In the opening example, pick 9 February 1723 and copy the
+   link. It opens on 9 February 1700, with that date's picture and citation. The page promises only the
+   clues, but a colleague could take the first date for her choice.
+
+Smaller things:
+
+- On a phone, the Delay column is cut off until the table is scrolled sideways. "20 days or more" reads
+  "20 days or" at 360 pixels.
+- Printed without backgrounds, as is the default, ticked choices are fainter than unticked ones, and the
+  timeline's marks are only gaps in the line. The picture also covers most of an example's note.
+- The address can be half a second behind the form, so a reload in that time loses the last edit.
