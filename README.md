@@ -185,6 +185,11 @@ year from 500 to 2100. A citation's years are compared with the almanac's, for e
 and each pair of them. The words on what the range counts are looked for in four sizes of window. The
 form's fit is checked in five, and the phone's bar with the count of dates in three.
 
+**Advice and warnings** are only tested.
+
+- The advice for a double year is followed for generated days and places, and has to lead to just the
+  true date.
+
 **Speed.** The search is proved to try no day in a wrong month, or more than a year from any that the
 figures allow. Times are only measured. The page freezes while it finds the offers. In the widest
 range that took a second or two, or three to eight when both headings were nearly blank.
@@ -216,8 +221,8 @@ range that took a second or two, or three to eight when both headings were nearl
 - Each end of the range and of the delay counts as one clue, and so does the reply as a whole.
 - The places under the starts of the year are only hints, and it's "Written in" that applies the
   table. The page doesn't know regnal years or other eras.
-- The advice for a double year such as 1713/4 is to give 1714 and tick only 1 January. That rules out a
-  place whose year didn't yet begin then, such as Florence. There, give 1713 and tick no start.
+- A double year such as 1713/4 is refused, on a letter or a reply. The advice is to give 1714, tick
+  only 1 January, and untick every place, since a place's year may not yet have begun on 1 January.
 - It doesn't know Sweden's calendar of 1700 to 1712. Taken as Julian, such a letter comes out a day
   late, and the real 30 February 1712 fits nothing.
 

@@ -162,7 +162,7 @@ test "a mistake behind the other tab is pointed out, and a new letter opens on i
   tab.click("The reply")
   expect tab.texts(css("#unfinished > *")) == [
     "The letter has an unfinished clue",
-    "For a double year such as 1713/4, give 1714 and tick only 1 January.",
+    "For a double year such as 1713/4, give 1714, tick only 1 January, and untick every place.",
   ]
   tab.click("New letter")
   expect tab.value("From year") == "1700" and tab.is_visible("Add a reply")

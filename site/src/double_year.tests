@@ -13,11 +13,7 @@ fn follow_advice(advice: Str, heading: HeadingEntry, later: Int) -> HeadingEntry
   steps = advice.strip_prefix("For a double year such as 1713/4, ")
     else panic("{advice} should be about a double year")
   var mended = copy heading
-  for step in steps
-      .replace(", and ", ", ")
-      .replace(" and ", ", ")
-      .replace(".", "")
-      .split_text(", ") {
+  for step in steps.replace(", and ", ", ").replace(".", "").split_text(", ") {
     match step {
       "give 1714" => mended.year = "{later}"
       "tick only 1 January" => mended.year_starts = [:january]
@@ -32,6 +28,14 @@ fn follow_advice(advice: Str, heading: HeadingEntry, later: Int) -> HeadingEntry
 fn open_as_advised(entry: Entry, later: Int) -> BrowserTab {
   advice = open_tab(link_to(entry)).texts(css(".advice"))[0]
   open_tab(link_to(Entry { ..entry, letter: follow_advice(advice, entry.letter, later) }))
+}
+
+test "a double year is refused with the same advice on a letter and on its reply" with test_tabs {
+  tab = open_tab(link_to(Entry { to: "1700", has_reply: true }))
+  tab.click(each("The letter", "The reply"))
+  tab.type("Year as written", "1713/4")
+  expect tab.texts(css(".advice, #verdict"))
+    == ["For a double year such as 1713/4, give 1714, tick only 1 January, and untick every place."]
 }
 
 test "the advice finds 9 February 1713/4 in both England and Florence" with test_tabs {
