@@ -51,6 +51,30 @@ test "22th is the 22nd, and smudging it doesn't lose that date" {
   expect days_for(tab, "2?th") == "20 21 22 23 24 25 26 27 28 29"
 }
 
+test "brackets don't lose a 22th or a 31th, though other endings still narrow them" {
+  tab = open_letter(march, 1720)
+  expect days_for(tab, "[12]2th") == "12 22"
+  expect days_for(tab, "[23]1th") == "21 31"
+  expect days_for(tab, "2[23]th") == "22 23"
+  expect days_for(tab, "2[24]th") == "22 24"
+  expect days_for(tab, "2[22]th") == "22"
+  expect days_for(tab, "[12]2nd") == "22"
+  tab.type("Day", "2[45]st")
+  expect tab.texts(css(".advice")) == ["No day has those figures and that ending."]
+}
+
+test "nor do they lose a reply's 22th" {
+  tab = open_tab(link_to(Entry {
+    letter: HeadingEntry { ..march, day: "18" },
+    from: "1720",
+    to: "1720",
+    has_reply: true,
+    reply: HeadingEntry { ..march, day: "[12]2th" },
+  }))
+
+  expect tab.texts(css("#dates td")) == ["Fri 29 Mar 1720", "18 Mar 1720 or 1719 Julian", "4 days"]
+}
+
 test "an ending finds no day that England skipped" {
   tab = open_letter(HeadingEntry { ..march, months: [:september] }, 1752)
   expect dates_for(tab, "??rd") == ["Sat 23 Sep 1752 Gregorian"]
