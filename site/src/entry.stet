@@ -138,7 +138,9 @@ pub fn HeadingEntry.day_and_ending(self) -> (Figures, Ending?) {
 
 pub fn HeadingEntry.year_figures(self) -> Figures {
   if @year.has('/') {
-    fail Mistake { advice: "For a double year such as 1713/4, give 1714, tick only 1 January, and untick every place." }
+    fail Mistake {
+      advice: "For a double year such as 1713/4, give 1714, tick only 1 January, and untick every place.",
+    }
   }
 
   // The writer's year can be one more or one less than ours.

@@ -5,8 +5,9 @@ import ./ending { Ending, cut_ending, spells_day }
 import ./entry { Entry, HeadingEntry }
 import ./figures { Figure, Figures, notated }
 
-// Put a ? for any figures in the day of a letter or its reply, or leave off its ending, or both.
-// The form is still accepted, and still has every date that it had. So an ending never adds a date.
+// In the day of a letter or its reply, replace any figures by a ? or by brackets that include them,
+// or leave off its ending, or both. The form is still accepted, and still has every date that it
+// had. So an ending never adds a date.
 pub proof fn smudging_loses_no_date(clear: Entry, smudged: Entry, clues: Clues, day: Day) {
   require clear.says(clues) and fits(clues, day)
   require smudges_day(clear.letter, smudged.letter) and smudges_day(clear.reply, smudged.reply)
@@ -33,8 +34,12 @@ spec fn smudges_day(clear: HeadingEntry, smudged: HeadingEntry) -> Bool {
 }
 
 spec fn smudges(clear: [Figure], smudged: [Figure]) -> Bool {
-  smudged.size == clear.size
-    and every i, figure in smudged { figure == clear[i] or figure == :smudged }
+  smudged.size == clear.size and every i, figure in smudged { includes(figure, clear[i]) }
+}
+
+spec fn includes(doubtful: Figure, clear: Figure) -> Bool {
+  :one_of(readings) = doubtful else return true
+  clear is :one_of(digits) and every digit in digits { readings.has(digit) }
 }
 
 proof fn heading_loses_no_day(clear: HeadingEntry, smudged: HeadingEntry, heading: Heading) {
@@ -69,4 +74,48 @@ pub proof fn no_ending_rules_nothing_out(entry: HeadingEntry, figures: Figures, 
   }
 
   prove spells_day(entry.day.trim().bytes, figures, none)
+}
+
+// Put th after the figures of a day, on a letter or its reply. The form is accepted just if it was
+// before, and has just the same dates.
+pub proof fn th_changes_no_date(plain: Entry, ended: Entry, clues: Clues, day: Day) {
+  require adds_th(plain.letter, ended.letter) and adds_th(plain.reply, ended.reply)
+  require ended == Entry { ..plain, letter: ended.letter, reply: ended.reply }
+  claim if plain.says(clues) {
+    ended.clues() returns same and fits(same, day) == fits(clues, day)
+  }
+
+  claim if ended.says(clues) {
+    plain.clues() returns same and fits(same, day) == fits(clues, day)
+  }
+
+  th_changes_no_day(plain.letter, ended.letter, clues.heading)
+  if clues.reply is some(reply) { th_changes_no_day(plain.reply, ended.reply, reply.heading) }
+}
+
+spec fn adds_th(plain: HeadingEntry, ended: HeadingEntry) -> Bool {
+  ended == plain
+    or (ended == HeadingEntry { ..plain, day: ended.day } and any figures: Figures {
+      spells_day(plain.day.trim().bytes, figures, none)
+        and spells_day(ended.day.trim().bytes, figures, Ending.th)
+    })
+}
+
+proof fn th_changes_no_day(plain: HeadingEntry, ended: HeadingEntry, heading: Heading) {
+  require adds_th(plain, ended)
+  claim if plain.says(heading) {
+    ended.heading() returns same and has_same_days(same, heading)
+  }
+
+  claim if ended.says(heading) {
+    plain.heading() returns same and has_same_days(same, heading)
+  }
+}
+
+spec fn has_same_days(one: Heading, other: Heading) -> Bool {
+  every calendar: Calendar {
+    every day: Day {
+      could_write(one, calendar, day) == could_write(other, calendar, day)
+    }
+  }
 }
