@@ -9,13 +9,6 @@ with no server. It's written in Stet, whose pages are experimental.
     stet test           # runs the tests, some of them in Chromium
     stet release        # writes the site to site/dist
 
-## A question for the owner
-
-Should `2?th` leave out the 21st, 22nd and 23rd? The ticket on endings says so, but it also reads
-`22th` as the 22nd. Smudging that figure would then lose the date, which a rule below forbids. The
-rule was kept, so th rules out no day when the only doubt is a `?`. To have `2?th` leave those days
-out, either that rule needs an exception, or `22th` has to be refused.
-
 ## Using it
 
 1. Tick each weekday and month that the heading might say, and type its day and year. Write `?` for
@@ -44,13 +37,12 @@ capitals. A year takes none.
 | nd | 2 and 22 |
 | rd | 3 and 23 |
 | d | 2, 3, 22 and 23 |
-| th | any other |
+| th | any |
 
 - An ending keeps just its own days, of those that the figures allow.
-- Old writers often put "22th" or "31th", so th goes with any day whose figures are all legible. It
-  still does when some of them are a `?`, so `2?th` is any day from 20 to 29. Where a figure has
-  several readings in brackets, th keeps to the table, so `2[24]th` is only 24.
-- An ending that goes with no day that the figures allow, as in `9st`, `1?nd` or `2[23]th`, is told "No
+- Old writers often put "22th" or "31th", so th rules out no day, whatever the figures. `2?th` is any
+  day from 20 to 29, and `[12]2th` is 12 or 22.
+- An ending that goes with no day that the figures allow, as in `9st`, `1?nd` or `2[45]st`, is told "No
   day has those figures and that ending." Any other mistake gets the usual advice for a day.
 - The picture shows the ending after the day, raised and in small letters. The list, the day counting
   and the citation don't show it.
@@ -104,7 +96,6 @@ the explanations, the advice and the citation. So are the form's controls, links
   - A partly legible number matches just the numbers that its figures could be (`lines_up` in
     figures.stet). A `?` can be a zero in front of a day, and never of a year.
   - An ending keeps just the days that "A day's ending" gives it, above (`could_end` in ending.stet).
-    So th rules out no day unless brackets give a choice of figures.
   - The search finds just the days that fit the letter and any reply, earliest first and each once
     (`fits` in clues.stet).
   - Each of those days has a reading in every calendar in which the letter fits, and in no other. A
@@ -143,12 +134,16 @@ rule out.**
   days that they do. Leave the ending off the day of a letter or its reply, and the form is still
   accepted, and every date that fitted still fits.
 
-**Smudging a figure of a day that fits never loses that date.**
+**A day that ends in th gives just the dates that its figures alone give.**
 
-- Proved, for a letter and its reply: put `?` for any figures of the day, and the form is still
-  accepted, and every date that fitted still fits. That includes a zero in front, as in `09`, and a day
-  with an ending, as in `22th`.
-- That's for `?` alone. Brackets can lose a date: `22th` finds the 22nd, and `2[24]th` doesn't.
+- Proved, for a letter and its reply: put th after a day's figures, and the form is accepted just if it
+  was before, and has just the same dates.
+
+**Smudging a figure of a day, or replacing it by brackets that include it, never loses a date.**
+
+- Proved, for a letter and its reply: put `?` or such brackets for any figures of the day, or add
+  readings to brackets, and the form is still accepted, and every date that fitted still fits. That
+  includes a zero in front, as in `09`, and a day with an ending, as in `22th`.
 
 **Converting between calendars and back gives the same day, and the weekday never changes.**
 

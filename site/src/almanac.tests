@@ -110,7 +110,7 @@ pub table Scrawl | typed: Str    | days: [Int] {
   any_nd         | "??ND"        | [2, 22]
   any_rd         | "?3rd"        | [3, 23]
   any_d          | "??d"         | [2, 3, 22, 23]
-  doubtful_th    | "[123][12]th" | [11, 12]
+  doubtful_th    | "[123][12]th" | [11, 12, 21, 22, 31]
   legible_th     | "22th"        | [22]
   smudged_th     | "?2th"        | [2, 12, 22]
 }

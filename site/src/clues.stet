@@ -98,9 +98,9 @@ pub fn Heading.fits_in(self, calendar: Calendar, day: Day) -> Bool {
 pub fn Heading.allows_day(self, day: Int) -> Bool {
   claim result
     == (@day.allow(:day, day)
-      and if @ending is some(ending) { ending.goes_with(@day, day) } else { true })
+      and if @ending is some(ending) { ending.goes_with(day) } else { true })
 
-  if @ending is some(ending) and not ending.goes_with(@day, day) { return false }
+  if @ending is some(ending) and not ending.goes_with(day) { return false }
   @day.allow(:day, day)
 }
 

@@ -42,7 +42,6 @@ test "an ending narrows a day that's partly legible" {
   expect days_for(tab, "2?d") == "22 23"
   expect days_for(tab, "[12]3rd") == "23"
   expect days_for(tab, "1?th") == "10 11 12 13 14 15 16 17 18 19"
-  expect days_for(tab, "2[24]th") == "24"
 }
 
 test "22th is the 22nd, and smudging it doesn't lose that date" {

@@ -11,10 +11,9 @@ test "an ending keeps its own days, of those that the figures allow" {
   expect days("??", :nd) == [2, 22]
   expect days("??", :rd) == [3, 23]
   expect days("??", :d) == [2, 3, 22, 23]
-  expect days("[0123]?", :th)
-    == [4, 5, 6, 7, 8, 9, 10, 11, 12, 13, 14, 15, 16, 17, 18, 19, 20, 24, 25, 26, 27, 28, 29, 30]
+  expect days("[0123]?", :th) == List.filled_by(31, i => i + 1)
   expect days("2?", :d) == [22, 23]
-  expect days("2[24]", :th) == [24]
+  expect days("2[24]", :th) == [22, 24]
 }
 
 test "th goes with any legible day, which a smudge then doesn't lose" {

@@ -88,8 +88,7 @@ spec fn could_be_between(figures: Figures, unit: Unit, least: Int, most: Int) ->
 
 spec fn could_be_a_day(figures: Figures, ending: Ending?) -> Bool {
   any day in 1..=31 {
-    figures.allow(:day, day)
-      and if ending is some(letters) { letters.goes_with(figures, day) } else { true }
+    figures.allow(:day, day) and if ending is some(letters) { letters.goes_with(day) } else { true }
   }
 }
 
@@ -130,7 +129,7 @@ pub fn HeadingEntry.day_and_ending(self) -> (Figures, Ending?) {
     else fail Mistake { advice: "Give a day from 1 to 31, such as 9, 1? or 2[38]." }
   letters = ending else return (figures, none)
   for day in 1..=31 {
-    if figures.allow(:day, day) and letters.goes_with(figures, day) { return (figures, ending) }
+    if figures.allow(:day, day) and letters.goes_with(day) { return (figures, ending) }
   }
 
   fail Mistake { advice: "No day has those figures and that ending." }

@@ -37,7 +37,7 @@ test "a day or a year that can't be one is refused" {
 }
 
 test "an ending that goes with none of the figures' days is refused as that" {
-  heading = HeadingEntry { day: each("9st", "11st", "1?nd", "22rd", "12d", "2[23]th") }
+  heading = HeadingEntry { day: each("9st", "11st", "1?nd", "22rd", "12d", "2[45]st") }
   entry = each(Entry { letter: heading }, Entry { has_reply: true, reply: heading })
   expect advice_on(entry) == "No day has those figures and that ending."
 }

@@ -133,11 +133,6 @@ fn Figure.typed(self) -> Text {
 
 pub fn Figures.is_blank(self) -> Bool { @places.is_empty() }
 
-// Whether some figure has several readings, as in 2[24].
-pub fn Figures.has_brackets(self) -> Bool {
-  @places.any(figure => figure is :one_of(digits) and digits.size > 1)
-}
-
 pub fn Figures.allow(self, unit: Unit, number: Int) -> Bool {
   claim if number >= 1 {
     result == (@places.size == 0 or lines_up(@places, unit, "{number}".bytes))
