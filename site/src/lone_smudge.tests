@@ -45,3 +45,37 @@ test "a reply's lone ? is explained when nothing fits, after the letter's, until
   tab.click("Show 1 date: Set the reply aside")
   expect verdict(tab) == ["Only one date fits"]
 }
+
+// Opens a day's field on one sheet, which is of July 1714. The other is blank, and of the same day.
+fn open_july(is_on_reply: Bool) -> BrowserTab {
+  july = HeadingEntry { ..june, months: [:july] }
+  entry = Entry { from: "1714", to: "1714", has_reply: true, most: "0" }
+  tab = open_tab(
+    link_to(
+      if is_on_reply { Entry { ..entry, reply: july } } else { Entry { ..entry, letter: july } }
+    )
+  )
+  if is_on_reply { tab.click("The reply") }
+  tab
+}
+
+test "a day that's all smudges keeps every day that has its ending, or else the page says why not" {
+  set_time_limit(120s)
+  (is_on_reply, warning) = each((false, on_letter), (true, on_reply))
+  tab = open_july(is_on_reply)
+  for (ending, count) in [("", 31), ("th", 31), ("st", 3), ("ND", 2), ("rd", 2), ("d", 4)] {
+    for smudges in ["?", " ?", "??", "???"] {
+      tab.type("Day", "{smudges}{ending}")
+      lines = verdict(tab)
+      expect lines[1..] == if lines[0] == "{count} dates fit" { [] } else { [warning] }
+    }
+  }
+}
+
+test "no other day is told of a lone ?, even one that also means 1 to 9" {
+  tab = open_july(each(false, true))
+  for day in ["", "9", "9th", "0?", "?1", "[123456789]", "[0123456789]"] {
+    tab.type("Day", day)
+    expect verdict(tab).size == 1
+  }
+}
