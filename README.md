@@ -180,10 +180,12 @@ year from 500 to 2100. A citation's years are compared with the almanac's, for e
 and each pair of them. The words on what the range counts are looked for in four sizes of window. The
 form's fit is checked in five, and the phone's bar with the count of dates in three.
 
-**Advice and warnings** are only tested.
+**Advice and warnings.**
 
-- The advice for a double year is followed for generated days and places, and has to lead to just the
-  true date.
+- Only tested: the advice for a double year is followed for generated days and places, and has to lead
+  to just the true date.
+- Proved: a lone `?` allows just the days 1 to 9, and no other run of `?` rules out a day. That the
+  page warns of it, on the right sheet, is only tested.
 
 **Speed.** The search is proved to try no day in a wrong month, or more than a year from any that the
 figures allow. Times are only measured. The page freezes while it finds the offers. In the widest
@@ -202,10 +204,13 @@ range that took a second or two, or three to eight when both headings were nearl
   the Gregorian back for earlier days. A Julian date is allowed in any year.
 - A day that fits in both calendars is listed once, with both readings.
 - A `?` is exactly one figure. In a day it may be a zero in front, so `?9` is 9, 19 or 29, and the
-  letter's picture shows the 9th as 09. A lone `?` is 1 to 9. In a year it's never a zero in front,
-  so `?998` isn't 998. A typed zero in front counts in both, so `09` is 9, and `[01]9` is 9 or 19.
-  A day may have several, so `009` is 9, and `???` is any day. The picture draws a day with the zeros
-  that were typed, and a year without them.
+  letter's picture shows the 9th as 09. In a year it's never a zero in front, so `?998` isn't 998. A
+  typed zero in front counts in both, so `09` is 9, and `[01]9` is 9 or 19. A day may have several,
+  so `009` is 9, and `???` is any day. The picture draws a day with the zeros that were typed, and a
+  year without them.
+- A lone `?` in a day is 1 to 9. Whenever a day's figures are just that, with or without an ending,
+  the page says so below the count of dates, even if nothing fits, and suggests `??`. It says so for
+  the letter, and then for a reply that's in use, above any note on a change of calendar.
 - The gap between the calendars grows on the Gregorian 1 March, so it's 11 days from the Julian
   19 February 1700.
 - A citation has the historians' year, doubled as in 1713/14 if the writer may have put the one

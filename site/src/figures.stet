@@ -133,6 +133,19 @@ fn Figure.typed(self) -> Text {
 
 pub fn Figures.is_blank(self) -> Bool { @places.is_empty() }
 
+pub fn Figures.is_lone_smudge(self) -> Bool {
+  // This is the one way to lose a day without having read any figure of it.
+  claim result
+    == ((every figure in @places { figure == :smudged })
+      and any day in 1..=31 { not @allow(:day, day) })
+
+  claim if result {
+    every day in 1..=31 { @allow(:day, day) == (day <= 9) }
+  }
+
+  @places is [:smudged]
+}
+
 pub fn Figures.allow(self, unit: Unit, number: Int) -> Bool {
   claim if number >= 1 {
     result == (@places.size == 0 or lines_up(@places, unit, "{number}".bytes))

@@ -5,7 +5,7 @@
   .details > :global(section) { position: sticky; top: 1rem }
 }
 
-.panel .change { margin-block: 0.25rem; color: var(--foreground) }
+.panel :is(.lone-smudge, .change) { margin-block: 0.25rem; color: var(--foreground) }
 
 /* On a phone the dates are below the form, so their count is a bar above it. That has a row of its
    own, and then keeps to the top edge of the screen until the form has gone by. */

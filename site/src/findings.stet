@@ -1,6 +1,6 @@
 // What the search found.
 import ./calendar { Day }
-import ./clues { Clues, Years }
+import ./clues { Clues, Heading, Years }
 import ./date_list { DateList }
 import ./papers { Papers }
 import ./place { Place }
@@ -27,6 +27,8 @@ pub view Findings(clues: Clues, on.relax: Clues) {
   <section class="panel">
     <hgroup id="verdict" role="status" tabindex="-1">
       <h2>{verdict(@found.days.size)}</h2>
+      <LoneSmudgeNote sheet="letter" heading={clues.heading}/>
+      if clues.reply is some(reply) { <LoneSmudgeNote sheet="reply" heading={reply.heading}/> }
       for place in clues.changing_places() { <p class="change">{change_text(place)}</p> }
       <p>
         "The search covers every day {span_text(clues.years)}."
@@ -46,6 +48,15 @@ pub view Findings(clues: Clues, on.relax: Clues) {
     </div>
   } else {
     <RemedyList clues={clues} on.relax={on.relax(value)}/>
+  }
+}
+
+// One ? may have been typed for a blot that hides two figures.
+view LoneSmudgeNote(sheet: Str, heading: Heading) {
+  if heading.day.is_lone_smudge() {
+    <p class="lone-smudge">
+      "A lone ? in the {sheet}'s day means 1 to 9. Type ?? if it may have two figures."
+    </p>
   }
 }
 
