@@ -1,8 +1,11 @@
 // The page doesn't know Sweden's calendar of 1700 to 1712, but warns where that would matter.
 import test_tabs { BrowserTab, css, open_tab }
-import ./calendar { Month }
+import ./almanac { Leaf, almanacs }
+import ./calendar { Date, Month }
 import ./entry { Entry, HeadingEntry }
 import ./helpers { link_to, old_style }
+import ./place { Place }
+import ./year_start { YearStart }
 
 with test_tabs
 
@@ -69,4 +72,51 @@ test "a reply gets no warning, and its places don't silence the letter's" {
   expect gregorian.count(css(".reply-step")) == 1 and warnings(gregorian) == []
   julian = open_tab(link_to(Entry { ..entry, reply: HeadingEntry { places: [:england] } }))
   expect warnings(julian) == [warning_for("9 February 1705")]
+}
+
+const leaves = almanacs(1699, 1713)
+const swedish_days = swedish_almanac()
+
+// Sweden was Julian, but left out the leap day of 1700, and had a 30 February in 1712.
+fn swedish_almanac() -> Map<Date, Int> {
+  julian = leaves.filter(leaf => leaf.calendar == :julian)
+  var days = Map<Date, Int>()
+  for leaf in julian {
+    if leaf.date == Date { year: 1700, month: :february, day: 29 } { continue }
+    days[leaf.date] = julian[0].day + days.size
+    if leaf.date == Date { year: 1712, month: :february, day: 29 } {
+      days[Date { ..leaf.date, day: 30 }] = julian[0].day + days.size
+    }
+  }
+
+  days
+}
+
+fn is_earlier_in_sweden(leaf: Leaf) -> Bool {
+  leaf.calendar == :julian and swedish_days.get(leaf.date) == leaf.day - 1
+}
+
+type LeafNumber = Int where 0 <= it < leaves.size
+
+test "a letter from nowhere in particular is warned just if Sweden had its date a day earlier" (
+  number: LeafNumber,
+  start: YearStart,
+  is_placed: Bool,
+) {
+  set_time_limit(120s)
+  leaf = leaves[number]
+  date = leaf.date
+  letter = HeadingEntry {
+    months: [date.month],
+    day: "{date.day}",
+    places: if is_placed { Place.all } else { [] },
+    calendars: [leaf.calendar],
+    year_starts: if is_placed { [] } else { [start] },
+  }
+
+  tab = open_tab(link_to(Entry { letter, from: "{date.year}", to: "{date.year}" }))
+  words = "{date.day} {date.month.label} {date.year}"
+  expect tab.texts(css("#working h3")) == ["{words}, {leaf.calendar.label}"]
+  expect warnings(tab)
+    == if is_earlier_in_sweden(leaf) and not is_placed { [warning_for(words)] } else { [] }
 }
