@@ -186,6 +186,8 @@ form's fit is checked in five, and the phone's bar with the count of dates in th
   to just the true date.
 - Proved: a lone `?` allows just the days 1 to 9, and no other run of `?` rules out a day. That the
   page warns of it, on the right sheet, is only tested.
+- Only tested: the days that get the warning about Sweden are compared with a Swedish almanac, for
+  every day from 1699 to 1713. The page's words are read back for a sample of them.
 
 **Speed.** The search is proved to try no day in a wrong month, or more than a year from any that the
 figures allow. Times are only measured. The page freezes while it finds the offers. In the widest
@@ -224,7 +226,9 @@ range that took a second or two, or three to eight when both headings were nearl
 - A double year such as 1713/4 is refused, on a letter or a reply. The advice is to give 1714, tick
   only 1 January, and untick every place, since a place's year may not yet have begun on 1 January.
 - It doesn't know Sweden's calendar of 1700 to 1712. Taken as Julian, such a letter comes out a day
-  late, and the real 30 February 1712 fits nothing.
+  late. The day counting warns of that, once, when the letter has no place ticked and the chosen day
+  has a Julian reading from 1 March 1700 to 29 February 1712. A reply gets no warning. A Swedish letter
+  with a weekday may fit nothing, or only other years, and the real 30 February 1712 fits nothing.
 
 ## The code
 

@@ -4,7 +4,7 @@ import ./almanac { Leaf, almanacs }
 import ./calendar { Date, Month }
 import ./entry { Entry, HeadingEntry }
 import ./helpers { link_to, old_style }
-import ./place { Place }
+import ./place { Place, fell_earlier_in_sweden }
 import ./year_start { YearStart }
 
 with test_tabs
@@ -94,6 +94,12 @@ fn swedish_almanac() -> Map<Date, Int> {
 
 fn is_earlier_in_sweden(leaf: Leaf) -> Bool {
   leaf.calendar == :julian and swedish_days.get(leaf.date) == leaf.day - 1
+}
+
+test "the days that are picked for the warning are just those of the Swedish almanac" {
+  for leaf in leaves {
+    expect fell_earlier_in_sweden(leaf.calendar, leaf.day) == is_earlier_in_sweden(leaf)
+  }
 }
 
 type LeafNumber = Int where 0 <= it < leaves.size

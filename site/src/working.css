@@ -2,6 +2,8 @@ h3 { margin-bottom: 0.8rem; color: var(--ink); font: italic 600 1.2rem var(--ser
 h4 { margin-bottom: 0.25rem; font: inherit; font-weight: 600; line-height: 1.5rem }
 strong { color: var(--ink); white-space: nowrap }
 
+.panel .sweden { margin-bottom: 1rem; padding-left: 0.7rem; border-left: 3px solid var(--ink) }
+
 ol { display: grid; gap: 1rem; margin: 0; padding: 0; list-style: none }
 li { position: relative; margin: 0; padding-left: 2.1rem; counter-increment: step }
 

@@ -4,7 +4,7 @@ import ./calendar { Calendar, Day, Month, Weekday, first_gregorian_day, weekday_
 import ./citation { citation }
 import ./clues { Clues, Heading, Reply }
 import ./day_count { Step, calendar_gap, day_count }
-import ./place { Place }
+import ./place { Place, fell_earlier_in_sweden }
 import ./reading { Reading, WrittenYear, answers, letter_readings, places_allowing, readings }
 import ./sharing
 import ./wording { date_text, either }
@@ -18,6 +18,12 @@ pub view Working(clues: Clues, day: Day) {
     for reading in letter_readings(clues, day) key reading.calendar {
       <div class="in-{reading.calendar.name}">
         <h3>"{date_text(reading.date)}, {reading.calendar.label}"</h3>
+        if clues.heading.places.is_empty() and fell_earlier_in_sweden(reading.calendar, day) {
+          <p class="sweden">
+            "In Sweden, whose calendar this page doesn't know, {date_text(reading.date)} fell a day "
+            "earlier than the Julian one."
+          </p>
+        }
         <ol>
           if not clues.heading.places.is_empty() {
             <li class="place-step">
