@@ -207,6 +207,33 @@ test "an offer to doubt the written year says what the writer would have put" {
     == ["Doubt the letter's written year", "Tuesday, 9 February 1714 (Julian, written 1713)"]
 }
 
+fn line_under(tab: BrowserTab, proposal: Str) -> Text {
+  lines = tab.texts(css("#remedies li :is(h3, p)"))
+  lines[(lines.find(proposal) else panic("{proposal} should be offered")) + 1]
+}
+
+test "an offer names the earliest reply, and counts any later ones within its own delay" {
+  march = HeadingEntry { months: [:march], places: [:england] }
+  tab = open_tab(link_to(Entry {
+    letter: HeadingEntry { ..march, day: "1", year: "1720" },
+    from: "1720",
+    to: "1720",
+    has_reply: true,
+    reply: HeadingEntry { ..march, day: "30" },
+    most: "20",
+  }))
+
+  expect tab.count(css("#remedies li")) == 5
+  expect line_under(tab, "Doubt the reply's day of the month")
+    == "Tuesday, 1 March 1720 (Julian), answered on Tuesday, 1 March 1720 (Julian), or on 20 later days"
+  expect line_under(tab, "Allow a delay as long as 29 days")
+    == "Tuesday, 1 March 1720 (Julian), answered on Wednesday, 30 March 1720 (Julian)"
+  tab.click("The reply")
+  tab.type("Longest delay", "1")
+  expect line_under(tab, "Doubt the reply's day of the month")
+    == "Tuesday, 1 March 1720 (Julian), answered on Tuesday, 1 March 1720 (Julian), or on 1 later day"
+}
+
 const leaves = almanacs(1699, 1700)
 type LeafNumber = Int where 0 <= it < leaves.size
 
