@@ -1,5 +1,6 @@
 import test_tabs { BrowserTab, css, open_tab }
-import ./almanac { almanacs }
+import ./almanac { Case, Dating, almanacs }
+import ./calendar { Calendar }
 import ./clues { Delay, Heading, Reply, Years }
 import ./entry { Entry, HeadingEntry }
 import ./helpers { link_to }
@@ -265,6 +266,31 @@ test "an offer's date says what the doubted clue would have been" (
     words = outcome(Remedy { clue, clues, days: [leaf.day] }, leaf.day)
     (of_letter, of_reply) = words.cut_text("answered on")
     expect (of_reply else of_letter).contains(truth)
+  }
+}
+
+test "any offer's date accounts for every reply that the almanac has for it" (
+  case: Case,
+  reply: Dating,
+  clue: Clue,
+) {
+  answered = Case { ..case, reply }
+  clues = answered.entry().clues()
+  findings = answered.findings()
+  for finding in findings[..min(findings.size, 5)] {
+    day = finding.leaf.day
+    words = outcome(Remedy { clue, clues, days: [day] }, day)
+    first = finding.replies[0]
+    expect Calendar.all.any(
+      it => words.contains(
+        "answered on {weekday_of(first).label}, {date_text(it.date_of(first))} ({it.label}"
+      )
+    )
+    expect words.cut_last(')').1 == match finding.replies.size {
+      1 => ""
+      2 => ", or on 1 later day"
+      else => ", or on {finding.replies.size - 1} later days"
+    }
   }
 }
 
