@@ -169,7 +169,8 @@ rule out.**
     erased.
 - Only tested: that offers appear just when nothing fits, each once, and that each one's words and
   button belong to its clue. All nineteen kinds are taken on the page. An offer's dates say what
-  the doubted part of a heading would have been.
+  the doubted part of a heading would have been. Each names its earliest reply, and counts any others
+  within that offer's delay, as in ", or on 20 later days". Those are compared with the almanac's.
 
 **Crashes.** Reading the form, the search, and finding a letter's readings and the offers are proved
 to finish without a panic, given enough memory and stack. The other proofs say that an answer is right

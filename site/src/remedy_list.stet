@@ -77,9 +77,12 @@ fn outcome(remedy: Remedy, day: Day) -> Text {
   in_letter = if remedy.clue is :letter(part) { some(part) } else { none }
   letter = describe(day, letter_readings(remedy.clues, day), in_letter)
   reply = remedy.clues.reply else return letter
-  later = answers(remedy.clues, day).first() else panic("a day that fits has an answer")
+  replies = answers(remedy.clues, day)
+  earliest = replies.first() else panic("a day that fits has an answer")
   in_reply = if remedy.clue is :reply(part) { some(part) } else { none }
-  "{letter}, answered on {describe(later, readings(reply.heading, later), in_reply)}"
+  answered = describe(earliest, readings(reply.heading, earliest), in_reply)
+  others = if replies.size > 1 { ", or on {(replies.size - 1).with_noun("later day")}" } else { "" }
+  "{letter}, answered on {answered}{others}"
 }
 
 fn describe(day: Day, ways: [Reading], doubted: Part?) -> Text {
