@@ -243,7 +243,8 @@ It's in site/src, and the rules have no vars or views.
 | Working out what to show | reading, day_count, dateline, citation, timeline_layout, wording |
 | State and views | app, sharing, clue_form, findings, papers, timeline, date_list, working, remedy_list |
 
-The slow model is in almanac.tests and gazetteer.tests, and dateutil's Easters are in golden/.
+The slow model is in almanac.tests and gazetteer.tests, Sweden's almanac is in sweden.tests, and
+dateutil's Easters are in golden/.
 
 The page uses Stet's look, data_table, tabs, menus, toasts, tooltips and icons. It leaves out three
 parts that might have fitted:
