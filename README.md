@@ -192,7 +192,7 @@ form's fit is checked in five, and the phone's bar with the count of dates in th
 
 **Speed.** The search is proved to try no day in a wrong month, or more than a year from any that the
 figures allow. Times are only measured. The page freezes while it finds the offers. In the widest
-range that took a second or two, or three to eight when both headings were nearly blank.
+range that took a second or two, or up to ten seconds when both headings were nearly blank.
 
 ## What the brief left open
 
@@ -230,6 +230,9 @@ range that took a second or two, or three to eight when both headings were nearl
   late. The day counting warns of that, once, when the letter has no place ticked and the chosen day
   has a Julian reading from 1 March 1700 to 29 February 1712. A reply gets no warning. A Swedish letter
   with a weekday may fit nothing, or only other years, and the real 30 February 1712 fits nothing.
+- A link keeps the clues, but not the picked date. It opens on the first date that fits.
+- A French letter of Easter Eve can come out a year late, since that year is usually said to have
+  turned on the Saturday. France, 30 March 1499 gives only Monday, 30 March 1500.
 
 ## The code
 
