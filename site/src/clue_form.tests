@@ -1,23 +1,20 @@
 // The proofs begin at an Entry, so these check that each box means what its label says.
-import test_tabs { BrowserTab, css, open_tab }
+import test_tabs { css, open_tab }
 import ./gazetteer { listing_of }
-import ./helpers { link_to, old_style }
+import ./helpers { link_to, old_style, open_letter }
 
 with test_tabs
 
-fn open_letter(letter: HeadingEntry) -> BrowserTab {
-  open_tab(link_to(Entry { letter, from: "1499", to: "1500" }))
-}
-
 test "each weekday's box finds that weekday" {
   // Julian 1500 began on a Wednesday.
-  tab = open_letter(HeadingEntry {
+  letter = HeadingEntry {
     months: [:january],
     day: "[1234567]",
     year: "1500",
     year_starts: [:january],
-  })
+  }
 
+  tab = open_letter(letter, 1499, 1500)
   for i, name in ["Wednesday", "Thursday", "Friday", "Saturday", "Sunday", "Monday", "Tuesday"] {
     tab.click(name.first_bytes(3))
     expect tab.texts(css("cite")) == ["{name}, {i + 1} January 1500 O.S."]
@@ -26,7 +23,7 @@ test "each weekday's box finds that weekday" {
 }
 
 test "each month's box finds that month" {
-  tab = open_letter(HeadingEntry { day: "1", year: "1500", year_starts: [:january] })
+  tab = open_letter(HeadingEntry { day: "1", year: "1500", year_starts: [:january] }, 1499, 1500)
   for name in [
     "January", "February", "March", "April", "May", "June", "July", "August", "September",
     "October", "November", "December",
@@ -38,7 +35,7 @@ test "each month's box finds that month" {
 }
 
 test "each start's box begins the year on the day that it names" {
-  tab = open_letter(HeadingEntry { day: "[012][159]", year: "1500" })
+  tab = open_letter(HeadingEntry { day: "[012][159]", year: "1500" }, 1499, 1500)
   for (label, first) in [
     ("1 January as today", "1 January 1500"),
     ("25 March England, Florence", "25 March 1500"),
@@ -65,7 +62,7 @@ test "the page says why a letter that reads 1750 is outside a range that ends in
     year_starts: [:lady_day],
   }
 
-  tab = open_tab(link_to(Entry { letter, from: "1700", to: "1750" }))
+  tab = open_letter(letter, 1700, 1750)
   dates = [1700, 1710, 1720, 1730, 1740, 1750].map(year => "9 Feb {year} Julian")
   expect tab.texts(css(".written")) == dates[..5]
   expect tab.is_visible(range_note)

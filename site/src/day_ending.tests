@@ -1,15 +1,11 @@
 // Days that have their endings, as the page shows them.
 import test_tabs { BrowserTab, css, open_tab }
 import ./entry { Entry, HeadingEntry }
-import ./helpers { link_to }
+import ./helpers { link_to, open_letter }
 
 with test_tabs
 
 const march = HeadingEntry { months: [:march], places: [:england] }
-
-fn open_letter(letter: HeadingEntry, year: Int) -> BrowserTab {
-  open_tab(link_to(Entry { letter, from: "{year}", to: "{year}" }))
-}
 
 // Gives each date's weekday, and then the date as it was written.
 fn dates_for(tab: BrowserTab, day: Str) -> List<Text> {
@@ -25,7 +21,7 @@ fn days_for(tab: BrowserTab, day: Str) -> Text {
 
 test "9th has the same list, day counting and citation as 9" {
   letter = HeadingEntry { weekdays: [:tuesday], months: [:february], day: "9", places: [:england] }
-  tab = open_tab(link_to(Entry { letter, from: "1730", to: "1780" }))
+  tab = open_letter(letter, 1730, 1780)
   plain = tab.texts(css("#dates, #working"))
   tab.type("Day", each("9th", "9TH"))
   expect tab.texts(css("#verdict h2, cite"))
@@ -34,7 +30,7 @@ test "9th has the same list, day counting and citation as 9" {
 }
 
 test "an ending narrows a day that's partly legible" {
-  tab = open_letter(march, 1720)
+  tab = open_letter(march, 1720, 1720)
   expect dates_for(tab, "?1").size == 4
   expect dates_for(tab, "?1st")
     == ["Tue 1 Mar 1720 or 1719 Julian", "Mon 21 Mar 1720 or 1719 Julian", "Thu 31 Mar 1720 Julian"]
@@ -45,13 +41,13 @@ test "an ending narrows a day that's partly legible" {
 }
 
 test "22th is the 22nd, and smudging it doesn't lose that date" {
-  tab = open_letter(march, 1720)
+  tab = open_letter(march, 1720, 1720)
   expect days_for(tab, "22th") == "22"
   expect days_for(tab, "2?th") == "20 21 22 23 24 25 26 27 28 29"
 }
 
 test "brackets don't lose a 22th or a 31th, though other endings still narrow them" {
-  tab = open_letter(march, 1720)
+  tab = open_letter(march, 1720, 1720)
   expect days_for(tab, "[12]2th") == "12 22"
   expect days_for(tab, "[23]1th") == "21 31"
   expect days_for(tab, "2[23]th") == "22 23"
@@ -75,13 +71,13 @@ test "nor do they lose a reply's 22th" {
 }
 
 test "an ending finds no day that England skipped" {
-  tab = open_letter(HeadingEntry { ..march, months: [:september] }, 1752)
+  tab = open_letter(HeadingEntry { ..march, months: [:september] }, 1752, 1752)
   expect dates_for(tab, "??rd") == ["Sat 23 Sep 1752 Gregorian"]
   expect dates_for(tab, "?d") == ["Wed 2 Sep 1752 Julian"]
 }
 
 test "doubting the day empties its field, and every other offer leaves the ending there" {
-  tab = open_letter(HeadingEntry { ..march, weekdays: [:monday], day: "2?d" }, 1720)
+  tab = open_letter(HeadingEntry { ..march, weekdays: [:monday], day: "2?d" }, 1720, 1720)
   expect tab.texts(css("#verdict h2")) == ["No date fits"]
   expect tab.count(css("#remedies li")) == 5
   for (offer, day) in [
@@ -106,7 +102,7 @@ fn expect_both_endings(tab: BrowserTab) {
 }
 
 test "a reply's day has an ending too, and a link and an offer keep both" {
-  tab = open_letter(march, 1720)
+  tab = open_letter(march, 1720, 1720)
   tab.type("Day", "18th")
   tab.click("Add a reply")
   tab.click("The letter was answered")

@@ -3,7 +3,7 @@ import test_tabs { BrowserTab, css, open_tab }
 import ./almanac { Era, almanacs }
 import ./entry { Entry, HeadingEntry }
 import ./gazetteer { was_used }
-import ./helpers { link_to }
+import ./helpers { advice_on, link_to }
 import ./place { Place }
 import ./search { search }
 import ./year_start { YearStart }
@@ -62,11 +62,6 @@ test "it finds 8 February 1586/7, before England's year began on 1 January" with
   tab = open_as_advised(Entry { letter, from: "1580", to: "1590" }, 1587)
   expect tab.texts(css("#verdict h2, cite"))
     == ["Only one date fits", "Wednesday, 8 February 1587 O.S. (18 February 1587 N.S.)"]
-}
-
-fn advice_on(entry: Entry) -> Text {
-  _ = entry.clues() catch mistake { return mistake.advice }
-  panic("a double year should be refused")
 }
 
 // Every year that began late had turned by the end of April.

@@ -1,10 +1,5 @@
-import ./helpers { legible, tuesday_letter }
+import ./helpers { advice_on, legible, tuesday_letter }
 import ./relax { remedies }
-
-fn advice_on(entry: Entry) -> Text {
-  _ = entry.clues() catch mistake { return mistake.advice }
-  ""
-}
 
 test "a form reads as its clues" {
   letter = HeadingEntry { weekdays: [:tuesday], months: [:february], day: " 09" }

@@ -1,4 +1,6 @@
+// What several files of tests share.
 import json
+import test_tabs { BrowserTab, css, open_tab }
 import ./calendar { Calendar, Date, Day, Month }
 import ./clues { Clues, Heading, Years }
 import ./entry { Entry, HeadingEntry }
@@ -29,3 +31,20 @@ pub fn tuesday_letter() -> Clues {
 pub const old_style = HeadingEntry { calendars: [:julian], year_starts: [:january] }
 
 pub fn link_to(entry: Entry) -> Text { "/?clues={json.encode(entry).percent_encode()}" }
+
+// Opens the page on a letter that has no reply, with a range of these years.
+pub fn open_letter(letter: HeadingEntry, from: Int, to: Int) -> BrowserTab {
+  open_tab(link_to(Entry { letter, from: "{from}", to: "{to}" }))
+}
+
+// This is empty if the form is accepted.
+pub fn advice_on(entry: Entry) -> Text {
+  _ = entry.clues() catch mistake { return mistake.advice }
+  ""
+}
+
+// The words under the offer that has this title: a line for each date, and then its button.
+pub fn offer_lines(tab: BrowserTab, title: Str) -> List<Text> {
+  at = tab.texts(css("#remedies h3")).find(title) else panic("{title} should be offered")
+  tab.texts(css("#remedies li:nth-child({at + 1}) :is(p, button)"))
+}

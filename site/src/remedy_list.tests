@@ -3,7 +3,7 @@ import ./almanac { Case, Dating, almanacs }
 import ./calendar { Calendar }
 import ./clues { Delay, Heading, Reply, Years }
 import ./entry { Entry, HeadingEntry }
-import ./helpers { link_to }
+import ./helpers { link_to, offer_lines, open_letter }
 import ./relax { Clue }
 import ./year_start { YearStart }
 
@@ -203,14 +203,9 @@ test "whichever limit was too tight, its offer moves it just as far as the true 
 
 test "an offer to doubt the written year says what the writer would have put" {
   letter = HeadingEntry { ..sound_entry.letter, year: "1714" }
-  tab = open_tab(link_to(Entry { letter, from: "1710", to: "1716" }))
+  tab = open_letter(letter, 1710, 1716)
   expect tab.texts(css("#remedies li:nth-child(3) :is(h3, p)"))
     == ["Doubt the letter's written year", "Tuesday, 9 February 1714 (Julian, written 1713)"]
-}
-
-fn line_under(tab: BrowserTab, proposal: Str) -> Text {
-  lines = tab.texts(css("#remedies li :is(h3, p)"))
-  lines[(lines.find(proposal) else panic("{proposal} should be offered")) + 1]
 }
 
 test "an offer names the earliest reply, and counts any later ones within its own delay" {
@@ -225,13 +220,13 @@ test "an offer names the earliest reply, and counts any later ones within its ow
   }))
 
   expect tab.count(css("#remedies li")) == 5
-  expect line_under(tab, "Doubt the reply's day of the month")
+  expect offer_lines(tab, "Doubt the reply's day of the month")[0]
     == "Tuesday, 1 March 1720 (Julian), answered on Tuesday, 1 March 1720 (Julian), or on 20 later days"
-  expect line_under(tab, "Allow a delay as long as 29 days")
+  expect offer_lines(tab, "Allow a delay as long as 29 days")[0]
     == "Tuesday, 1 March 1720 (Julian), answered on Wednesday, 30 March 1720 (Julian)"
   tab.click("The reply")
   tab.type("Longest delay", "1")
-  expect line_under(tab, "Doubt the reply's day of the month")
+  expect offer_lines(tab, "Doubt the reply's day of the month")[0]
     == "Tuesday, 1 March 1720 (Julian), answered on Tuesday, 1 March 1720 (Julian), or on 1 later day"
 }
 

@@ -3,13 +3,13 @@ import test_tabs { BrowserTab, css, open_tab }
 import ./almanac { Leaf, almanacs }
 import ./calendar { Date, Month }
 import ./entry { Entry, HeadingEntry }
-import ./helpers { link_to, old_style }
+import ./helpers { link_to, old_style, open_letter }
 import ./place { Place, fell_earlier_in_sweden }
 import ./year_start { YearStart }
 
 with test_tabs
 
-const february_9 = HeadingEntry { ..old_style, months: [:february], day: "9", year: "1705" }
+const letter_of_1705 = HeadingEntry { ..old_style, months: [:february], day: "9", year: "1705" }
 
 fn warnings(tab: BrowserTab) -> List<Text> {
   tab.texts(css("#working p")).filter(line => line.contains("Sweden"))
@@ -20,7 +20,7 @@ fn warning_for(date: Str) -> Text {
 }
 
 test "a Julian letter of 1705 is warned of Sweden by the historians' year, and cited as before" {
-  tab = open_tab(link_to(Entry { letter: february_9 }))
+  tab = open_tab(link_to(Entry { letter: letter_of_1705 }))
   expect warnings(tab) == [warning_for("9 February 1705")]
   expect tab.texts(css("cite")) == ["Friday, 9 February 1705 O.S. (20 February 1705 N.S.)"]
   tab.click("1 January as today")
@@ -31,8 +31,8 @@ test "a Julian letter of 1705 is warned of Sweden by the historians' year, and c
 
 test "an English letter isn't warned, and nor is a Gregorian one" {
   letter = each(
-    HeadingEntry { ..february_9, places: [:england] },
-    HeadingEntry { ..february_9, calendars: [:gregorian] },
+    HeadingEntry { ..letter_of_1705, places: [:england] },
+    HeadingEntry { ..letter_of_1705, calendars: [:gregorian] },
   )
   tab = open_tab(link_to(Entry { letter }))
   expect tab.count(css("cite")) == 1 and warnings(tab) == []
@@ -56,17 +56,17 @@ test "the warning runs from 1 March 1700 to 29 February 1712" {
 
 test "a day with two readings is warned once, and the warning follows the chosen day" {
   letter = HeadingEntry { months: [:february], day: "[02][09]" }
-  tab = open_tab(link_to(Entry { letter, from: "1705", to: "1705" }))
+  tab = open_letter(letter, 1705, 1705)
   expect tab.texts(css("#working h3")) == ["9 February 1705, Gregorian"] and warnings(tab) == []
   tab.click("Fri 20 Feb 1705")
   expect tab.count(css("#working h3")) == 2 and warnings(tab) == [warning_for("9 February 1705")]
 }
 
 test "a reply gets no warning, and its places don't silence the letter's" {
-  entry = Entry { letter: february_9, has_reply: true, reply: old_style }
+  entry = Entry { letter: letter_of_1705, has_reply: true, reply: old_style }
   gregorian = open_tab(link_to(Entry {
     ..entry,
-    letter: HeadingEntry { ..february_9, calendars: [:gregorian] },
+    letter: HeadingEntry { ..letter_of_1705, calendars: [:gregorian] },
   }))
 
   expect gregorian.count(css(".reply-step")) == 1 and warnings(gregorian) == []
@@ -120,7 +120,7 @@ test "a letter from nowhere in particular is warned just if Sweden had its date 
     year_starts: if is_placed { [] } else { [start] },
   }
 
-  tab = open_tab(link_to(Entry { letter, from: "{date.year}", to: "{date.year}" }))
+  tab = open_letter(letter, date.year, date.year)
   words = "{date.day} {date.month.label} {date.year}"
   expect tab.texts(css("#working h3")) == ["{words}, {leaf.calendar.label}"]
   expect warnings(tab)

@@ -1,14 +1,10 @@
-import test_tabs { BrowserTab, css, open_tab }
+import test_tabs { css, open_tab }
 import ./almanac { recorded_easter }
 import ./calendar { Date }
 import ./entry { Entry, HeadingEntry }
-import ./helpers { link_to, old_style }
+import ./helpers { link_to, old_style, open_letter }
 
 with test_tabs
-
-fn open_letter(letter: HeadingEntry, from: Int, to: Int) -> BrowserTab {
-  open_tab(link_to(Entry { letter, from: "{from}", to: "{to}" }))
-}
 
 test "a Julian date is counted out in full" {
   tab = open_tab("/")

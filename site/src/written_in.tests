@@ -1,17 +1,13 @@
 // Letters from known places, as the page shows them.
-import test_tabs { BrowserTab, css, open_tab }
+import test_tabs { css, open_tab }
 import ./entry { Entry, HeadingEntry }
-import ./helpers { link_to }
+import ./helpers { link_to, offer_lines, open_letter }
 import ./place { Place }
 import ./year_start { YearStart }
 
 with test_tabs
 
 const february_9 = HeadingEntry { months: [:february], day: "9" }
-
-fn open_letter(letter: HeadingEntry, from: Int, to: Int) -> BrowserTab {
-  open_tab(link_to(Entry { letter, from: "{from}", to: "{to}" }))
-}
 
 test "a letter from London is Julian until 1752, and Gregorian after it" {
   tab = open_letter(HeadingEntry { ..february_9, weekdays: [:tuesday] }, 1730, 1780)
@@ -63,20 +59,14 @@ test "the place isn't doubted where that wouldn't help" {
     == ["Doubt the letter's month", "Doubt the letter's day of the month"]
 }
 
-// The words of one offer: its dates, and then its button.
-fn offer(tab: BrowserTab, proposal: Str) -> List<Text> {
-  at = tab.texts(css("#remedies h3")).find(proposal) else panic("{proposal} should be offered")
-  tab.texts(css("#remedies li:nth-child({at + 1}) :is(p, button)"))
-}
-
 test "an offer says so where any start of the year would do, and lists them where one wouldn't" {
   letter = HeadingEntry { months: [:september], day: "5", places: [:england] }
   tab = open_letter(letter, 1752, 1752)
-  expect offer(tab, "Doubt the letter's place")[0]
+  expect offer_lines(tab, "Doubt the letter's place")[0]
     == "Tuesday, 5 September 1752 (Gregorian, any start of the year)"
 
   six = open_letter(HeadingEntry { ..letter, year_starts: YearStart.all[..6] }, 1752, 1752)
-  expect offer(six, "Doubt the letter's place")[0]
+  expect offer_lines(six, "Doubt the letter's place")[0]
     == "Tuesday, 5 September 1752 (Gregorian, year from 1 January, 25 March, 1 March, Easter, 25 December or 1 September)"
 }
 
@@ -100,7 +90,7 @@ test "one place's calendar doesn't go with another's new year" {
     == ["Mon 20 Feb 1713", "9 Feb 1713 Julian", "Fri 9 Feb 1714", "9 Feb 1713 Gregorian"]
   tab.click("Tue")
   expect tab.texts(css("#verdict h2")) == ["No date fits"]
-  expect offer(tab, "Doubt the letter's place")
+  expect offer_lines(tab, "Doubt the letter's place")
     == ["Tuesday, 9 February 1714 (Julian, year from 25 March, 1 March or Easter)", "Show 1 date"]
 }
 
@@ -122,7 +112,7 @@ test "a reply goes by its own places" {
   tab.click("England")
   tab.click("Spain")
   expect tab.texts(css("#verdict h2")) == ["No date fits"]
-  expect offer(tab, "Doubt the reply's place") == [
+  expect offer_lines(tab, "Doubt the reply's place") == [
     "Tuesday, 9 February 1712 (Gregorian), answered on Monday, 4 February 1712 (Julian, any start of the year)",
     "Show 1 date",
   ]
