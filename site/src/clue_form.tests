@@ -144,3 +144,25 @@ test "a form that's too long for its window scrolls, and doesn't squash its tabs
   tab.type("Day", "9st")
   expect tab.bounding_box(tabs).height == tabs_height
 }
+
+test "a written year may be 499, a year before the earliest range, but not 498" {
+  letter = HeadingEntry { months: [:february], day: "9", year: "499", year_starts: [:lady_day] }
+  tab = open_letter(letter, 500, 500)
+  expect tab.texts(css("cite")) == ["Wednesday, 9 February 499/500 O.S."]
+  tab.type("Year as written", "498")
+  expect tab.texts(css(".advice, cite"))
+    == ["Give a year from 500 to 2100, with a ? for each lost figure, such as ??14."]
+}
+
+test "a written year may be 2101, a year after the latest range" {
+  letter = HeadingEntry {
+    months: [:december],
+    day: "27",
+    year: "2101",
+    calendars: [:julian],
+    year_starts: [:christmas],
+  }
+
+  expect open_letter(letter, 2100, 2100).texts(css("cite"))
+    == ["Monday, 27 December 2100 O.S. (10 January 2101 N.S.), written 2101"]
+}

@@ -1,7 +1,7 @@
 // A lone ? is a day of one figure, though it's also what an archivist types for a whole blot.
 import test_tabs { BrowserTab, css, open_tab }
 import ./entry { Entry, HeadingEntry }
-import ./helpers { link_to }
+import ./helpers { link_to, open_letter }
 
 with test_tabs
 
@@ -78,4 +78,14 @@ test "no other day is told of a lone ?, even one that also means 1 to 9" {
     tab.type("Day", day)
     expect verdict(tab).size == 1
   }
+}
+
+test "the note on a lone ? comes before a change of calendar, and then what was searched" {
+  tab = open_letter(HeadingEntry { months: [:september], day: "?", places: [:england] }, 1752, 1752)
+  expect tab.texts(css("#verdict > *")) == [
+    "2 dates fit",
+    on_letter,
+    "In England, 2 September 1752 was followed by 14 September 1752.",
+    "The search covers every day of 1752.",
+  ]
 }

@@ -230,6 +230,25 @@ test "an offer names the earliest reply, and counts any later ones within its ow
     == "Tuesday, 1 March 1720 (Julian), answered on Tuesday, 1 March 1720 (Julian), or on 1 later day"
 }
 
+test "an offer counts every reply in the longest delay that's allowed, which is 1,500 days" {
+  england = HeadingEntry { places: [:england] }
+  tab = open_tab(link_to(Entry {
+    letter: HeadingEntry { ..england, months: [:march], day: "1", year: "1720" },
+    from: "1720",
+    to: "1720",
+    has_reply: true,
+    reply: HeadingEntry { ..england, year: "1600" },
+    most: "1500",
+  }))
+
+  expect tab.texts(css("#remedies h3")) == ["Doubt the reply's written year", "Set the reply aside"]
+  expect offer_lines(tab, "Doubt the reply's written year")[0]
+    == "Tuesday, 1 March 1720 (Julian), answered on Tuesday, 1 March 1720 (Julian, written 1720 or 1719), or on 1,500 later days"
+  tab.click("The reply")
+  tab.type("Longest delay", "1501")
+  expect tab.texts(css(".advice")) == ["Give both delays in whole days, from 0 to 1500."]
+}
+
 const leaves = almanacs(1699, 1700)
 type LeafNumber = Int where 0 <= it < leaves.size
 

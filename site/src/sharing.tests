@@ -23,6 +23,17 @@ test "a copied link shows a colleague the same dates" {
   expect theirs.texts(css(".row-link")) == ["Tue 20 Feb 1714"]
 }
 
+test "a copied link doesn't keep the picked date, and opens on the first" {
+  tab = open_tab("/")
+  tab.click("Tue 9 Feb 1723")
+  expect tab.texts(css("cite")) == ["Tuesday, 9 February 1722/23 N.S."]
+  tab.click("Copy link")
+  link = tab.copied() else panic("nothing was copied")
+  expect link.ends_with(tab.address())
+  theirs = open_tab(tab.address(), browser: "colleague")
+  expect theirs.texts(css("cite")) == ["Tuesday, 9 February 1700 N.S."]
+}
+
 test "a link that was cut short says so" {
   tab = open_tab("/?clues=%7B%22letter")
   expect tab.is_visible("That link's clues couldn't be read, so this is an example.")

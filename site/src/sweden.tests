@@ -29,6 +29,23 @@ test "a Julian letter of 1705 is warned of Sweden by the historians' year, and c
   expect warnings(tab) == [warning_for("9 February 1705")]
 }
 
+test "the warning about Sweden goes by the historians' year when the writer's had run ahead" {
+  letter = HeadingEntry {
+    months: [:december],
+    day: "27",
+    year: "1712",
+    calendars: [:julian],
+    year_starts: [:christmas],
+  }
+
+  tab = open_letter(letter, 1690, 1720)
+  expect tab.texts(css("cite"))
+    == ["Thursday, 27 December 1711 O.S. (7 January 1712 N.S.), written 1712"]
+  expect warnings(tab) == [warning_for("27 December 1711")]
+  tab.type("Year as written", "1700")
+  expect tab.texts(css("#working h3")) == ["27 December 1699, Julian"] and warnings(tab) == []
+}
+
 test "an English letter isn't warned, and nor is a Gregorian one" {
   letter = each(
     HeadingEntry { ..letter_of_1705, places: [:england] },

@@ -1,4 +1,6 @@
 import test_tabs { css, open_tab }
+import ./entry { Entry, HeadingEntry }
+import ./helpers { link_to }
 
 with test_tabs
 
@@ -39,6 +41,23 @@ test "the dates that a reply rules out stay as crosses" {
   expect tab.texts(css(".seal")) == ["1720", "1725", "1723"]
   expect tab.count(css(".in-julian .ruled-out")) == 5
   expect tab.count(css(".in-gregorian .ruled-out")) == 7
+}
+
+test "a cross has a tip that names the date that the reply ruled out" {
+  february = HeadingEntry { months: [:february], places: [:england] }
+  tab = open_tab(link_to(Entry {
+    letter: HeadingEntry { ..february, day: "9" },
+    from: "1713",
+    to: "1714",
+    has_reply: true,
+    reply: HeadingEntry { ..february, weekdays: [:monday], day: "15" },
+  }))
+
+  expect tab.texts(css("#verdict h2, #working h3"))
+    == ["Only one date fits", "9 February 1714, Julian"]
+  expect tab.count(css(".ruled-out")) == 1
+  expect tab.attribute(css(".ruled-out"), "data-tip")
+    == "Ruled out by the reply: 9 February 1713 (Julian)"
 }
 
 test "dates that are close together share a mark, which steps through them" {

@@ -53,6 +53,15 @@ test "a Gregorian letter of 1582 is told of the Easter that was kept before the 
     == ["If the year began on Easter Sunday (10 April 1583), it was 1583."]
 }
 
+test "a French year turns on Easter Sunday, so a letter of Easter Eve 1499 is put in 1500" {
+  letter = HeadingEntry { months: [:march], day: "30", year: "1499", places: [:france] }
+  expect open_letter(letter, 1495, 1505).texts(css("#verdict h2, .year-step p, cite")) == [
+    "Only one date fits",
+    "If the year began on Easter Sunday (19 April 1500), it was still 1499.",
+    "Monday, 30 March 1499/1500 O.S.",
+  ]
+}
+
 fn easter_on_record(calendar: Calendar, year: Int) -> Text? {
   (day, month) = (try recorded_easter(calendar, year)).cut('/')
   "{day} {if month == "3" { "March" } else { "April" }} {year}"
@@ -83,6 +92,23 @@ test "the first few days that the reply could have had are counted too" {
     "The reply also fits 2 later days.",
   ]
   expect tab.texts(css("#dates td"))[2] == "1 day or more"
+}
+
+test "a reply that fits one day in both calendars is counted once, with both dates" {
+  tab = open_tab(link_to(Entry {
+    letter: HeadingEntry { months: [:february], day: "9", places: [:france] },
+    from: "1714",
+    to: "1714",
+    has_reply: true,
+    reply: HeadingEntry { months: [:february], day: "[12][67]" },
+    least: "18",
+    most: "18",
+  }))
+
+  expect tab.texts(css(".reply-step p")) == [
+    "Tuesday, 16 February 1714 (Julian) or 27 February 1714 (Gregorian) is day 2,347,143, which is 18 days later.",
+  ]
+  expect tab.texts(css("#dates td")) == ["Fri 9 Feb 1714", "9 Feb 1714 Gregorian", "18 days"]
 }
 
 test "the chosen date can be copied for a catalog" {
