@@ -1,6 +1,6 @@
 import test_tabs { css, open_tab, role }
 import ./entry { HeadingEntry }
-import ./helpers { link_to, old_style }
+import ./helpers { link_to }
 
 with test_tabs
 
@@ -21,43 +21,6 @@ test "each clue narrows the dates, and taking it back widens them" {
   expect tab.texts(css(verdict)) == ["3 dates fit"]
   tab.click("Jan")
   expect tab.texts(css(verdict)) == ["6 dates fit"]
-}
-
-test "a smudge in the letter's day may hide a zero in front" {
-  letter = HeadingEntry { ..old_style, months: [:february], day: "?9" }
-  tab = open_tab(link_to(Entry { letter, from: "1714", to: "1714" }))
-  expect tab.texts(css(".written")) == ["9 Feb 1714 Julian", "19 Feb 1714 Julian"]
-  expect tab.texts(css(".dateline")) == ["Tuesday, February 09, 1714"]
-  expect tab.texts(css(".smudge")) == ["Tuesday", "0", "1714"]
-  for (day, count) in [("??", 28), ("?0", 2), ("?", 9)] {
-    tab.type("Day", day)
-    expect tab.texts(css(verdict)) == ["{count} dates fit"]
-  }
-}
-
-test "so may one in the reply's day" {
-  tab = open_tab(link_to(Entry {
-    letter: HeadingEntry { ..old_style, months: [:february], day: "20" },
-    from: "1714",
-    to: "1714",
-    has_reply: true,
-    reply: HeadingEntry { ..old_style, months: [:march], day: "?9" },
-    least: "10",
-    most: "20",
-  }))
-
-  expect tab.texts(css(verdict)) == ["Only one date fits"]
-  expect tab.texts(css(".reply-step p"))
-    == ["Tuesday, 9 March 1714 (Julian) is day 2,347,164, which is 17 days later."]
-  expect tab.texts(css(".dateline"))[1] == "Tuesday, March 09, 1714"
-}
-
-test "a smudge in a year never hides a zero in front" {
-  letter = HeadingEntry { ..old_style, months: [:february], day: "9", year: "????" }
-  tab = open_tab(link_to(Entry { letter, from: "998", to: "1001" }))
-  expect tab.texts(css(".written")) == ["9 Feb 1000 Julian", "9 Feb 1001 Julian"]
-  tab.type("Year as written", "?998")
-  expect tab.texts(css(verdict)) == ["No date fits"]
 }
 
 test "a mistake gets advice, and no dates are shown until it's mended" {

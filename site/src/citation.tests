@@ -1,6 +1,8 @@
+import test_tabs { css }
 import ./almanac { almanacs }
 import ./clues { Heading }
-import ./helpers { gregorian, julian }
+import ./entry { HeadingEntry }
+import ./helpers { gregorian, julian, old_style, open_letter }
 import ./reading { readings }
 import ./year_start { YearStart }
 
@@ -44,4 +46,37 @@ test "a citation has a year that could be on the paper, and adds one only if its
       expect on_paper.all(year => added == "{year}")
     }
   }
+}
+
+test "a Pisan letter is cited and copied with the year that's on the paper" with test_tabs {
+  letter = HeadingEntry {
+    ..old_style,
+    months: [:june],
+    day: "5",
+    year: "1401",
+    year_starts: [:pisan],
+  }
+
+  tab = open_letter(letter, 1390, 1410)
+  expect tab.texts(css("cite")) == ["Saturday, 5 June 1400 O.S., written 1401"]
+  tab.click("Copy the date")
+  expect tab.copied() == "Saturday, 5 June 1400 O.S., written 1401"
+}
+
+test "the written year comes after a New Style date" with test_tabs {
+  letter = HeadingEntry {
+    ..old_style,
+    months: [:december],
+    day: "27",
+    year: "1601",
+    year_starts: [:christmas],
+  }
+
+  expect open_letter(letter, 1590, 1610).texts(css("cite"))
+    == ["Saturday, 27 December 1600 O.S. (6 January 1601 N.S.), written 1601"]
+}
+
+test "no written year is cited if the paper might have ours" with test_tabs {
+  letter = HeadingEntry { ..old_style, months: [:june], day: "5", year_starts: [:january, :pisan] }
+  expect open_letter(letter, 1400, 1400).texts(css("cite")) == ["Saturday, 5 June 1400 O.S."]
 }

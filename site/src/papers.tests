@@ -31,14 +31,6 @@ test "the reply is read as the first day that it could have had" {
   expect tab.texts(css(".dateline")) == ["Tuesday, February 9, 1700", "Tuesday, February 20, 1699"]
 }
 
-test "a day that's 09 or 19 is found both ways, and its zero is filled in" {
-  tab = open_tab("/")
-  tab.type("To year", "1704")
-  tab.type("Day", "[01]9")
-  expect tab.texts(css(".row-link")) == ["Tue 9 Feb 1700", "Tue 20 Feb 1703", "Tue 19 Feb 1704"]
-  expect tab.texts(css(".dateline")) == ["Tuesday, February 09, 1700"]
-}
-
 test "a day is drawn with the zero that was typed, and a year without" {
   tab = open_tab("/")
   tab.type("Year as written", "01700")

@@ -208,6 +208,17 @@ test "an offer to doubt the written year says what the writer would have put" {
     == ["Doubt the letter's written year", "Tuesday, 9 February 1714 (Julian, written 1713)"]
 }
 
+test "an offer says so where any start of the year would do, and lists them where one wouldn't" {
+  letter = HeadingEntry { months: [:september], day: "5", places: [:england] }
+  tab = open_letter(letter, 1752, 1752)
+  expect offer_lines(tab, "Doubt the letter's place")[0]
+    == "Tuesday, 5 September 1752 (Gregorian, any start of the year)"
+
+  six = open_letter(HeadingEntry { ..letter, year_starts: YearStart.all[..6] }, 1752, 1752)
+  expect offer_lines(six, "Doubt the letter's place")[0]
+    == "Tuesday, 5 September 1752 (Gregorian, year from 1 January, 25 March, 1 March, Easter, 25 December or 1 September)"
+}
+
 test "an offer names the earliest reply, and counts any later ones within its own delay" {
   march = HeadingEntry { months: [:march], places: [:england] }
   tab = open_tab(link_to(Entry {

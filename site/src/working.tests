@@ -118,39 +118,6 @@ test "the chosen date can be copied for a catalog" {
   expect tab.copied() == "Tuesday, 9 February 1713/14 O.S. (20 February 1714 N.S.)"
 }
 
-test "a Pisan letter is cited and copied with the year that's on the paper" {
-  letter = HeadingEntry {
-    ..old_style,
-    months: [:june],
-    day: "5",
-    year: "1401",
-    year_starts: [:pisan],
-  }
-
-  tab = open_letter(letter, 1390, 1410)
-  expect tab.texts(css("cite")) == ["Saturday, 5 June 1400 O.S., written 1401"]
-  tab.click("Copy the date")
-  expect tab.copied() == "Saturday, 5 June 1400 O.S., written 1401"
-}
-
-test "the written year comes after a New Style date" {
-  letter = HeadingEntry {
-    ..old_style,
-    months: [:december],
-    day: "27",
-    year: "1601",
-    year_starts: [:christmas],
-  }
-
-  expect open_letter(letter, 1590, 1610).texts(css("cite"))
-    == ["Saturday, 27 December 1600 O.S. (6 January 1601 N.S.), written 1601"]
-}
-
-test "no written year is cited if the paper might have ours" {
-  letter = HeadingEntry { ..old_style, months: [:june], day: "5", year_starts: [:january, :pisan] }
-  expect open_letter(letter, 1400, 1400).texts(css("cite")) == ["Saturday, 5 June 1400 O.S."]
-}
-
 test "a reply's year is explained where it isn't ours" {
   tab = open_tab("/")
   tab.click("Examples")

@@ -3,7 +3,6 @@ import test_tabs { css, open_tab }
 import ./entry { Entry, HeadingEntry }
 import ./helpers { link_to, offer_lines, open_letter }
 import ./place { Place }
-import ./year_start { YearStart }
 
 with test_tabs
 
@@ -57,17 +56,6 @@ test "the place isn't doubted where that wouldn't help" {
   tab = open_letter(HeadingEntry { months: [:february], day: "30", places: [:england] }, 1752, 1752)
   expect tab.texts(css("#remedies h3"))
     == ["Doubt the letter's month", "Doubt the letter's day of the month"]
-}
-
-test "an offer says so where any start of the year would do, and lists them where one wouldn't" {
-  letter = HeadingEntry { months: [:september], day: "5", places: [:england] }
-  tab = open_letter(letter, 1752, 1752)
-  expect offer_lines(tab, "Doubt the letter's place")[0]
-    == "Tuesday, 5 September 1752 (Gregorian, any start of the year)"
-
-  six = open_letter(HeadingEntry { ..letter, year_starts: YearStart.all[..6] }, 1752, 1752)
-  expect offer_lines(six, "Doubt the letter's place")[0]
-    == "Tuesday, 5 September 1752 (Gregorian, year from 1 January, 25 March, 1 March, Easter, 25 December or 1 September)"
 }
 
 test "one written year is a different day in England, Scotland and France" {
