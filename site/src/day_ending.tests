@@ -58,7 +58,7 @@ test "brackets don't lose a 22th or a 31th, though other endings still narrow th
   expect tab.texts(css(".advice")) == ["No day has those figures and that ending."]
 }
 
-test "nor do they lose a reply's 22th" {
+test "brackets don't lose a reply's 22th" {
   tab = open_tab(link_to(Entry {
     letter: HeadingEntry { ..march, day: "18" },
     from: "1720",
@@ -101,7 +101,7 @@ fn expect_both_endings(tab: BrowserTab) {
   expect tab.value("Day") == "2?rd"
 }
 
-test "a reply's day has an ending too, and a link and an offer keep both" {
+test "a link and an offer keep the endings of both a letter and its reply" {
   tab = open_letter(march, 1720, 1720)
   tab.type("Day", "18th")
   tab.click("Add a reply")

@@ -38,7 +38,7 @@ test "a double year is refused with the same advice on a letter and on its reply
     == ["For a double year such as 1713/4, give 1714, tick only 1 January, and untick every place."]
 }
 
-test "the advice finds 9 February 1713/4 in both England and Florence" with test_tabs {
+test "the advice for a double year finds 9 February 1713/4 in England and Florence" with test_tabs {
   letter = HeadingEntry {
     months: [:february],
     day: "9",
@@ -50,7 +50,8 @@ test "the advice finds 9 February 1713/4 in both England and Florence" with test
     == ["Fri 9 Feb 1714", "9 Feb 1714 Gregorian", "Tue 20 Feb 1714", "9 Feb 1714 Julian"]
 }
 
-test "it finds 8 February 1586/7, before England's year began on 1 January" with test_tabs {
+test "the advice for a double year finds 8 February 1586/7, before England used 1 January"
+    with test_tabs {
   letter = HeadingEntry {
     months: [:february],
     day: "8",

@@ -8,7 +8,7 @@ test "Julian Easters are those of the record" {
   expect easter(:julian, 2024) == gregorian(5, :may, 2024)
 }
 
-test "Gregorian Easters are too, including the two exceptions to the moon's rule" {
+test "Gregorian Easters are those of the record, including the two exceptions to the moon's rule" {
   expect easter(:gregorian, 1722) == gregorian(5, :april, 1722)
   expect easter(:gregorian, 1818) == gregorian(22, :march, 1818)
   expect easter(:gregorian, 1943) == gregorian(25, :april, 1943)
@@ -27,7 +27,7 @@ fn easter_table(calendar: Calendar, from: Int) -> List<Text> {
   lines
 }
 
-test "every Easter that a search can meet agrees with someone else's" {
+test "every Easter that a search can meet agrees with dateutil's" {
   expect easter_table(:julian, 500).join("\n") == julian_easters.trim()
   expect easter_table(:gregorian, 1583).join("\n") == gregorian_easters.trim()
 }

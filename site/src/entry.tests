@@ -31,7 +31,7 @@ test "a day or a year that can't be one is refused" {
   expect advice_on(Entry { letter: HeadingEntry { year } }).starts_with("Give a year")
 }
 
-test "an ending that goes with none of the figures' days is refused as that" {
+test "an ending that goes with none of the figures' days is refused with its own advice" {
   heading = HeadingEntry { day: each("9st", "11st", "1?nd", "22rd", "12d", "2[45]st") }
   entry = each(Entry { letter: heading }, Entry { has_reply: true, reply: heading })
   expect advice_on(entry) == "No day has those figures and that ending."

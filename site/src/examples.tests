@@ -18,7 +18,7 @@ test "each example comes out as its note says" {
   expect dates_of("A letter that can't be right") == []
 }
 
-test "a note goes once the clues aren't the example's" {
+test "an example's note goes once its clues are changed" {
   tab = open_tab("/")
   expect tab.count(css(".example")) == 1
   tab.click("Wed")

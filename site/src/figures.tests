@@ -29,7 +29,7 @@ test "a first figure that's in doubt may be a zero" {
 expect allowed(:day, " ", 1, 31).size == 31
 expect allowed(:day, " 09 ", 1, 31) == [9]
 
-test "anything else doesn't read" {
+test "text that isn't digits, smudges and brackets doesn't read as figures" {
   expect Figures.read(each("9th", "1[2", "1[]", "1]", "[?]", "-1", "1 2", "é"), each(Unit.all))
     is none
 }

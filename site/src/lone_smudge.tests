@@ -72,7 +72,7 @@ test "a day that's all smudges keeps every day that has its ending, or else the 
   }
 }
 
-test "no other day is told of a lone ?, even one that also means 1 to 9" {
+test "only a lone ? gets the note on it, though other figures can also mean 1 to 9" {
   tab = open_july(each(false, true))
   for day in ["", "9", "9th", "0?", "?1", "[123456789]", "[0123456789]"] {
     tab.type("Day", day)

@@ -4,7 +4,7 @@ import ./helpers { link_to }
 
 with test_tabs
 
-test "the smudges are filled in with what the writer would have put" {
+test "the picture's smudges are filled in with what the writer would have put" {
   tab = open_tab("/")
   tab.click("Tue 20 Feb 1714")
   expect tab.texts(css(".dateline")) == ["Tuesday, February 9, 1714 or 1713"]
@@ -14,7 +14,7 @@ test "the smudges are filled in with what the writer would have put" {
   expect tab.texts(css(".smudge")) == ["Tuesday", "1", "3"]
 }
 
-test "they stay unread when nothing fits" {
+test "the picture's smudges stay unread when nothing fits" {
   tab = open_tab("/")
   tab.click("Tue")
   tab.type("Day", "3?")
@@ -42,7 +42,7 @@ test "a day is drawn with the zero that was typed, and a year without" {
   }
 }
 
-test "a reply's zero is drawn too, and both outlast an offer" {
+test "a zero in front is drawn on a letter and on its reply, and outlasts an offer" {
   tab = open_tab("/")
   tab.type("Day", "09")
   tab.click("Add a reply")

@@ -46,11 +46,13 @@ test "the list and the timeline have just what the almanac has" (
   }
 }
 
-test "a form gives the almanac's dates, written years and replies" (case: Case) {
+test "a form without places gives the almanac's dates, written years and replies" (case: Case) {
   expect_as_in_almanac(case.without_places())
 }
 
-test "so does one that has places" (case: Case) { expect_as_in_almanac(case) }
+test "a form with places gives the almanac's dates, written years and replies" (case: Case) {
+  expect_as_in_almanac(case)
+}
 
 fn expect_as_in_almanac(case: Case) {
   clues = case.entry().clues()

@@ -29,7 +29,7 @@ test "the range is stretched just as far as the nearest date on each side" {
   expect remedy(clues, :last_year).clues.years == Years { from: 1707, to: 1712 }
 }
 
-test "the delay is too, and a reply can be set aside" {
+test "the delay is stretched just as far as the nearest reply, and a reply can be set aside" {
   // Gregorian 5 March came 25 days after the letter of 1712, and 13 after that of 1714.
   heading = Heading { months: [:march], day: legible("5"), calendars: [:gregorian] }
   clues = Clues {

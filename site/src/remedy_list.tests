@@ -168,7 +168,7 @@ test "whichever part of the letter was misread, its offer brings back the true d
   )
 }
 
-test "whichever part of the reply was misread, its offer does too, as does setting the reply aside" {
+test "whichever part of the reply was misread, its offer or setting it aside finds the true date" {
   set_time_limit(120s)
   part = each(Part.all)
   (wrong, blank) = misread(sound_entry.reply, part)
@@ -319,7 +319,7 @@ test "any offer's date accounts for every reply that the almanac has for it" (
   }
 }
 
-test "every other offer keeps the places" {
+test "an offer keeps a heading's places, unless it's the one that doubts them" {
   set_time_limit(120s)
   entry = Entry {
     ..sound_entry,

@@ -57,7 +57,7 @@ test "going back to the opening clues takes the others out of the address" {
   expect not tab.is_checked("Thu") and tab.address() == "/"
 }
 
-test "her own clues can be had back after she has looked at two examples" {
+test "Back brings back the typed clues after two examples have been opened" {
   tab = open_tab("/")
   tab.type("Year as written", "17[38]4")
   for title in ["Washington's birthday", "The date that came twice"] {
@@ -141,7 +141,7 @@ test "Back brings back every form that a button replaced, whatever came between"
   expect_nothing_lost(moves)
 }
 
-test "that holds for an offer that's taken and undone" {
+test "Back brings back the forms around an offer that's taken and undone" {
   set_time_limit(120s)
   expect_nothing_lost([:type_day(30), :press(:offer), :press(:undo), :press(:offer), :tick_weekday])
 }

@@ -19,7 +19,7 @@ fn warning_for(date: Str) -> Text {
   "In Sweden, whose calendar this page doesn't know, {date} fell a day earlier than the Julian one."
 }
 
-test "a Julian letter of 1705 is warned of Sweden by the historians' year, and cited as before" {
+test "a Julian letter of 1705 is warned of Sweden by the historians' year, and cited as Julian" {
   tab = open_tab(link_to(Entry { letter: letter_of_1705 }))
   expect warnings(tab) == [warning_for("9 February 1705")]
   expect tab.texts(css("cite")) == ["Friday, 9 February 1705 O.S. (20 February 1705 N.S.)"]
@@ -46,7 +46,7 @@ test "the warning about Sweden goes by the historians' year when the writer's ha
   expect tab.texts(css("#working h3")) == ["27 December 1699, Julian"] and warnings(tab) == []
 }
 
-test "an English letter isn't warned, and nor is a Gregorian one" {
+test "an English letter isn't warned of Sweden, and nor is a Gregorian one" {
   letter = each(
     HeadingEntry { ..letter_of_1705, places: [:england] },
     HeadingEntry { ..letter_of_1705, calendars: [:gregorian] },
@@ -55,7 +55,7 @@ test "an English letter isn't warned, and nor is a Gregorian one" {
   expect tab.count(css("cite")) == 1 and warnings(tab) == []
 }
 
-test "the warning runs from 1 March 1700 to 29 February 1712" {
+test "the warning about Sweden runs from 1 March 1700 to 29 February 1712" {
   (day, month, year, is_warned) = each(
     ("29", Month.february, "1700", false),
     ("1", Month.march, "1700", true),
@@ -71,7 +71,7 @@ test "the warning runs from 1 March 1700 to 29 February 1712" {
   expect warnings(tab) == if is_warned { [warning_for(date)] } else { [] }
 }
 
-test "a day with two readings is warned once, and the warning follows the chosen day" {
+test "a day with two readings is warned of Sweden once, and only while it's chosen" {
   letter = HeadingEntry { months: [:february], day: "[02][09]" }
   tab = open_letter(letter, 1705, 1705)
   expect tab.texts(css("#working h3")) == ["9 February 1705, Gregorian"] and warnings(tab) == []
@@ -79,7 +79,7 @@ test "a day with two readings is warned once, and the warning follows the chosen
   expect tab.count(css("#working h3")) == 2 and warnings(tab) == [warning_for("9 February 1705")]
 }
 
-test "a reply gets no warning, and its places don't silence the letter's" {
+test "a reply gets no warning about Sweden, and its places don't silence the letter's" {
   entry = Entry { letter: letter_of_1705, has_reply: true, reply: old_style }
   gregorian = open_tab(link_to(Entry {
     ..entry,
@@ -113,7 +113,7 @@ fn is_earlier_in_sweden(leaf: Leaf) -> Bool {
   leaf.calendar == :julian and swedish_days.get(leaf.date) == leaf.day - 1
 }
 
-test "the days that are picked for the warning are just those of the Swedish almanac" {
+test "the days that are warned of Sweden are just those that its almanac has a day earlier" {
   for leaf in leaves {
     expect fell_earlier_in_sweden(leaf.calendar, leaf.day) == is_earlier_in_sweden(leaf)
   }

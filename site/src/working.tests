@@ -79,7 +79,7 @@ test "every Easter that's named is on record, and says so if it's in the other c
   }
 }
 
-test "the first few days that the reply could have had are counted too" {
+test "the day counting has the first few days that the reply could have had" {
   tab = open_tab("/")
   tab.click("Add a reply")
   tab.click("The letter was answered")

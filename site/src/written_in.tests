@@ -128,14 +128,14 @@ test "Russia was still Julian in 1904" {
     == ["Only one date fits", "Monday, 9 February 1904 O.S. (22 February 1904 N.S.)"]
 }
 
-test "the table's years include both of their ends, and any start is possible before them" {
+test "a place's custom has both its first and last years, and any start is possible before them" {
   florence = open_letter(HeadingEntry { ..february_9, places: [:florence] }, 1749, 1750)
   expect florence.texts(css(".written")) == ["9 Feb 1748 Gregorian", "9 Feb 1750 Gregorian"]
   england = open_letter(HeadingEntry { months: [:june], day: "5", places: [:england] }, 1299, 1300)
   expect england.texts(css(".written")) == ["5 Jun 1299 or 1300 Julian", "5 Jun 1300 Julian"]
 }
 
-test "the month of a change has only the days that the place had" {
+test "the month of a change of calendar has only the days that the place had" {
   germany = open_letter(HeadingEntry { months: [:february], places: [:germany] }, 1700, 1700)
   expect germany.texts(css(".written")) == List.filled_by(18, i => "{i + 1} Feb 1700 Julian")
   france = open_letter(HeadingEntry { months: [:december], places: [:france] }, 1582, 1582)
@@ -166,7 +166,7 @@ test "a change of calendar is told just when the range has its year" {
   expect tab.count(css(".change")) == 0
 }
 
-test "each of the letter's changes is told once, and none of the reply's" {
+test "a change of calendar is told once for each of the letter's places, and not for the reply's" {
   tab = open_tab(link_to(Entry {
     letter: HeadingEntry { ..february_9, places: [:germany, :england, :russia, :england] },
     from: "1700",

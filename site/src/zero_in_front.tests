@@ -17,7 +17,7 @@ test "a smudge in the letter's day may hide a zero in front" {
   }
 }
 
-test "so may one in the reply's day" {
+test "a smudge in the reply's day may hide a zero in front" {
   tab = open_tab(link_to(Entry {
     letter: HeadingEntry { ..old_style, months: [:february], day: "20" },
     from: "1714",
