@@ -23,11 +23,11 @@ fn word(possible: [Str], guess: Str?) -> Stroke {
 }
 
 fn number(figures: Figures, guess: Int?) -> List<Stroke> {
-  width = figures.places.size
+  width = figures.items.size
   guessed = if guess is some(value) { value.zero_pad(width) } else { "?".repeat(max(width, 2)) }
   if figures.is_blank() { return [:smudge(guessed)] }
 
-  List.filled_by(width, i => match figures.places[i] {
+  List.filled_by(width, i => match figures.items[i] {
     :one_of([digit]) => Stroke.clear("{digit}")
     else => Stroke.smudge("{Char(guessed[i])}")
   })

@@ -34,7 +34,7 @@ pub fn cut_ending(typed: Str) -> (Str, Ending?) {
   claim every figures: Figures {
     every ending: Ending? {
       spells_day(typed.trim().bytes, figures, ending)
-        == (notated(result.0.trim().bytes) == some(figures.places) and result.1 == ending)
+        == (notated(result.0.trim().bytes) == some(figures.items) and result.1 == ending)
     }
   }
 
@@ -52,9 +52,9 @@ pub fn cut_ending(typed: Str) -> (Str, Ending?) {
 
 // Whether some text is just these figures, and then just this ending in letters of either case.
 pub spec fn spells_day(text: [u8], figures: Figures, ending: Ending?) -> Bool {
-  some(letters) = ending else return notated(text) == some(figures.places)
+  some(letters) = ending else return notated(text) == some(figures.items)
   at = text.size - letters.name.size
   at > 0
-    and notated(text[..at]) == some(figures.places)
+    and notated(text[..at]) == some(figures.items)
     and text[at..].equals_no_case_ascii(letters.name)
 }

@@ -79,7 +79,7 @@ pub spec fn HeadingEntry.says(self, heading: Heading) -> Bool {
 spec fn says_number(typed: Str, number: Int) -> Bool { parsed_int(typed.trim()) == some(number) }
 
 spec fn says_figures(typed: Str, unit: Unit, figures: Figures) -> Bool {
-  notated(typed.trim().bytes) is some(places) and figures.places == without_idle_zeros(places, unit)
+  notated(typed.trim().bytes) is some(items) and figures.items == without_idle_zeros(items, unit)
 }
 
 spec fn could_be_between(figures: Figures, unit: Unit, least: Int, most: Int) -> Bool {
@@ -232,10 +232,10 @@ fn entry_for(heading: Heading) -> HeadingEntry {
 }
 
 spec fn can_type_day(figures: Figures, ending: Ending?) -> Bool {
-  could_be_a_day(figures, ending) and (ending is none or figures.places.size > 0)
+  could_be_a_day(figures, ending) and (ending is none or figures.items.size > 0)
 }
 
 spec fn can_be_typed(figures: Figures, unit: Unit, least: Int, most: Int) -> Bool {
-  figures.places == without_idle_zeros(figures.places, unit)
+  figures.items == without_idle_zeros(figures.items, unit)
     and could_be_between(figures, unit, least, most)
 }

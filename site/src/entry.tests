@@ -4,7 +4,7 @@ import ./relax { remedies }
 test "a form reads as its clues" {
   letter = HeadingEntry { weekdays: [:tuesday], months: [:february], day: " 09" }
   var expected = tuesday_letter()
-  expected.heading.day.places.insert(0, :one_of([0]))
+  expected.heading.day.items.insert(0, :one_of([0]))
   expect Entry { letter, from: "1700 ", to: "1729" }.clues() == expected
 }
 

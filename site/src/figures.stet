@@ -6,7 +6,7 @@ pub type Digits = List<Digit> where it.size > 0
 pub type Digit = Int where 0 <= it <= 9
 
 // With no figures at all, not even the number's length is known.
-pub data Figures { places: List<Figure> = [] }
+pub data Figures { items: List<Figure> = [] }
 
 // What a number counts. A writer might put 09 for a day, but nobody wrote 0998 for a year.
 pub type Unit = day | year
@@ -15,38 +15,38 @@ pub type Unit = day | year
 pub fn Figures.read(typed: Str, unit: Unit) -> Figures? {
   claim (result is none) == (notated(typed.trim().bytes) is none)
   claim if result is some(figures) and notated(typed.trim().bytes) is some(all) {
-    figures.places == without_idle_zeros(all, unit)
+    figures.items == without_idle_zeros(all, unit)
   }
 
-  var places = List<Figure>()
+  var items = List<Figure>()
   var rest = typed.trim().bytes
   while rest.first() is some(byte) {
     invariant (notated(typed.trim().bytes) is none) == (notated(rest) is none)
     invariant if notated(typed.trim().bytes) is some(all) and notated(rest) is some(more) {
-      all == places + more
+      all == items + more
     }
 
     rest = rest[1..]
     match byte {
-      '?' => places.push(:smudged)
+      '?' => items.push(:smudged)
       '[' => {
         (readings, after) = rest.cut(']')
-        places.push(try read_digits(readings))
+        items.push(try read_digits(readings))
         rest = try after
       }
-      else => places.push(try read_digits([byte]))
+      else => items.push(try read_digits([byte]))
     }
   }
 
   // A zero in front of a year adds nothing. One in a day, as in 09, was on the paper, and is drawn.
-  spec all = places
-  while unit == :year and places.size > 1 and places[0] == :one_of([0]) {
-    invariant without_idle_zeros(places, unit) == without_idle_zeros(all, unit)
+  spec all = items
+  while unit == :year and items.size > 1 and items[0] == :one_of([0]) {
+    invariant without_idle_zeros(items, unit) == without_idle_zeros(all, unit)
 
-    _ = places.remove(0)
+    _ = items.remove(0)
   }
 
-  Figures { places }
+  Figures { items }
 }
 
 // The figures that some text stands for, or none if it isn't in the notation.
@@ -73,13 +73,13 @@ spec fn any_of(text: [u8]) -> Figure? {
   }
 }
 
-pub spec fn without_idle_zeros(places: [Figure], unit: Unit) -> [Figure] {
+pub spec fn without_idle_zeros(items: [Figure], unit: Unit) -> [Figure] {
   claim unit == :day or result.size <= 1 or result[0] != :one_of([0])
 
-  if unit == :year and places.size > 1 and places[0] == :one_of([0]) {
-    without_idle_zeros(places[1..], unit)
+  if unit == :year and items.size > 1 and items[0] == :one_of([0]) {
+    without_idle_zeros(items[1..], unit)
   } else {
-    places
+    items
   }
 }
 
@@ -92,11 +92,11 @@ fn read_digits(bytes: [u8]) -> Figure? {
 
 pub fn Figures.typed(self) -> Text {
   // What's put back in a field stands for the same figures.
-  claim notated(result.trim().bytes) == some(@places)
+  claim notated(result.trim().bytes) == some(@items)
 
-  text = @places.map(figure => figure.typed()).join("")
-  prove text.bytes == @places.flat_map(notation)
-  proof reads_back(@places)
+  text = @items.map(figure => figure.typed()).join("")
+  prove text.bytes == @items.flat_map(notation)
+  proof reads_back(@items)
   text
 }
 
@@ -106,15 +106,15 @@ spec fn notation(figure: Figure) -> List<u8> {
   if digits.size == 1 { readings } else { "[" + readings + "]" }
 }
 
-proof fn reads_back(places: [Figure]) {
-  require places.flat_map(notation).size <= Size.max_items()
-  claim notated(places.flat_map(notation)) == some(places)
-  claim every byte in places.flat_map(notation) { byte > ' ' }
+proof fn reads_back(items: [Figure]) {
+  require items.flat_map(notation).size <= Size.max_items()
+  claim notated(items.flat_map(notation)) == some(items)
+  claim every byte in items.flat_map(notation) { byte > ' ' }
 
-  if places.size > 0 {
-    reads_back(places[1..])
-    prove places.flat_map(notation) == notation(places[0]) + places[1..].flat_map(notation)
-    reads_one_back(places[0], places[1..].flat_map(notation))
+  if items.size > 0 {
+    reads_back(items[1..])
+    prove items.flat_map(notation) == notation(items[0]) + items[1..].flat_map(notation)
+    reads_one_back(items[0], items[1..].flat_map(notation))
   }
 }
 
@@ -131,34 +131,34 @@ fn Figure.typed(self) -> Text {
   if digits.size == 1 { readings } else { "[{readings}]" }
 }
 
-pub fn Figures.is_blank(self) -> Bool { @places.is_empty() }
+pub fn Figures.is_blank(self) -> Bool { @items.is_empty() }
 
 pub fn Figures.is_lone_smudge(self) -> Bool {
   // This is the one way to lose a day without having read any figure of it.
   claim result
-    == ((every figure in @places { figure == :smudged })
+    == ((every figure in @items { figure == :smudged })
       and any day in 1..=31 { not @allow(:day, day) })
 
   claim if result {
     every day in 1..=31 { @allow(:day, day) == (day <= 9) }
   }
 
-  @places is [:smudged]
+  @items is [:smudged]
 }
 
 pub fn Figures.allow(self, unit: Unit, number: Int) -> Bool {
   claim if number >= 1 {
-    result == (@places.size == 0 or lines_up(@places, unit, "{number}".bytes))
+    result == (@items.size == 0 or lines_up(@items, unit, "{number}".bytes))
   }
 
-  @is_blank() or spell(@places, unit, number)
+  @is_blank() or spell(@items, unit, number)
 }
 
 // Each digit has a figure that could be it. Any figures in front of those could be read as zeros,
 // which a smudge can be only in a day.
-pub spec fn lines_up(places: [Figure], unit: Unit, written: [u8]) -> Bool {
-  spare = places.size - written.size
-  spare >= 0 and every i, figure in places {
+pub spec fn lines_up(items: [Figure], unit: Unit, written: [u8]) -> Bool {
+  spare = items.size - written.size
+  spare >= 0 and every i, figure in items {
     match figure {
       :smudged => i >= spare or unit == :day
       :one_of(digits) => digits.has(if i < spare { 0 } else { written[i - spare] - '0' })
@@ -167,12 +167,12 @@ pub spec fn lines_up(places: [Figure], unit: Unit, written: [u8]) -> Bool {
 }
 
 // This runs for every day in the range, so it peels off digits and builds no text.
-fn spell(places: [Figure], unit: Unit, number: Int) -> Bool {
-  claim if number >= 1 { result == lines_up(places, unit, "{number}".bytes) }
+fn spell(items: [Figure], unit: Unit, number: Int) -> Bool {
+  claim if number >= 1 { result == lines_up(items, unit, "{number}".bytes) }
 
-  last = places.last() else return false
+  last = items.last() else return false
   if not last.allows(number % 10) { return false }
-  front = places[..places.size - 1]
+  front = items[..items.size - 1]
   if number >= 10 { return spell(front, unit, number / 10) }
   front.all(figure => figure.allows(0) and (unit == :day or figure != :smudged))
 }

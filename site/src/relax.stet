@@ -84,9 +84,9 @@ spec fn relaxes_reply(reply: Reply, clue: Clue, looser: Reply) -> Bool {
 spec fn gives_up(heading: Heading, part: Part?, looser: Heading) -> Bool {
   looser.weekdays == (if part == :weekday { [] } else { heading.weekdays })
     and looser.months == (if part == :month { [] } else { heading.months })
-    and looser.day.places == (if part == :day { [] } else { heading.day.places })
+    and looser.day.items == (if part == :day { [] } else { heading.day.items })
     and looser.ending == (if part == :day { none } else { heading.ending })
-    and looser.year.places == (if part == :year { [] } else { heading.year.places })
+    and looser.year.items == (if part == :year { [] } else { heading.year.items })
     and looser.places == (if part == :place { [] } else { heading.places })
     and looser.calendars == (if part == :calendar { [] } else { heading.calendars })
     and looser.year_starts == (if part == :year_start { [] } else { heading.year_starts })

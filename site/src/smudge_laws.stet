@@ -24,7 +24,7 @@ spec fn smudges_day(clear: HeadingEntry, smudged: HeadingEntry) -> Bool {
   smudged == clear
     or (smudged == HeadingEntry { ..clear, day: smudged.day } and any before: Figures {
       any after: Figures {
-        smudges(before.places, after.places) and any ending: Ending? {
+        smudges(before.items, after.items) and any ending: Ending? {
           spells_day(clear.day.trim().bytes, before, ending)
             and (spells_day(smudged.day.trim().bytes, after, ending)
               or spells_day(smudged.day.trim().bytes, after, none))
@@ -64,7 +64,7 @@ proof fn heading_loses_no_day(clear: HeadingEntry, smudged: HeadingEntry, headin
 
 // A day that's only figures is accepted if they could be a day, and then goes by them alone.
 pub proof fn no_ending_rules_nothing_out(entry: HeadingEntry, figures: Figures, heading: Heading) {
-  require notated(entry.day.trim().bytes) == some(figures.places)
+  require notated(entry.day.trim().bytes) == some(figures.items)
   claim if any number in 1..=31 { figures.allow(:day, number) } {
     entry.day_and_ending() returns found and found == (figures, none)
   }

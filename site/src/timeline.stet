@@ -2,7 +2,7 @@
 import ./calendar { Calendar, Day }
 import ./clues { Clues, allows }
 import ./search { Found }
-import ./timeline_layout { Mark, elbow_room, marks, place_of, ticks }
+import ./timeline_layout { Mark, elbow_room, marks, percent_along, ticks }
 import ./wording { date_text }
 
 // These are percentages of the timeline's width.
@@ -25,7 +25,7 @@ pub view Timeline(clues: Clues, found: Found, chosen: Day?, on.choose: Day) {
         <span class="tick" style.left="{tick.at}%">{tick.label}</span>
       }
       if chosen is some(day) {
-        <span class="cursor" style.left="{place_of(clues.years, day)}%"></span>
+        <span class="cursor" style.left="{percent_along(clues.years, day)}%"></span>
       }
     </div>
   </div>

@@ -16,7 +16,7 @@ test "each date is in its calendar's lane, and pressing it shows its counting" {
     == ["1720", "Tue 20 Feb 1720"]
 }
 
-test "a date is drawn at its place between the ticks" {
+test "a date is drawn to scale between the ticks" {
   tab = open_tab("/")
   middles = [
     css(".tick", text: "1710"),

@@ -1,4 +1,4 @@
-// Where things go along the timeline. Places are percentages of its width.
+// Where things go along the timeline, as percentages of its width.
 import ./calendar { Calendar, Date, Day, Month }
 import ./clues { Clues, Years }
 
@@ -9,7 +9,7 @@ const most_ticks = 7
 pub data Mark { key slot: Int, at: F64, days: List<Day> }
 pub data Tick { key label: Text, at: F64 }
 
-pub fn place_of(years: Years, day: Int) -> F64 {
+pub fn percent_along(years: Years, day: Int) -> F64 {
   100.0 * F64(day - years.first_day()) / F64(years.last_day() - years.first_day())
 }
 
@@ -26,7 +26,7 @@ pub fn marks(clues: Clues, calendar: Calendar, days: [Day]) -> List<Mark> {
     if not clues.reads_as(calendar, day) { continue }
     slot = (day - first) * slots / length
     if found.last()?.slot != slot {
-      found.push(Mark { slot, at: place_of(clues.years, day), days: [] })
+      found.push(Mark { slot, at: percent_along(clues.years, day), days: [] })
     }
 
     // Adding to the last mark adds to the end of the row.
@@ -69,5 +69,5 @@ pub fn ticks(years: Years) -> List<Tick> {
 }
 
 fn tick(years: Years, year: Int, month: Month, label: Str) -> Tick {
-  Tick { label, at: place_of(years, Calendar.gregorian.day_of(Date { year, month, day: 1 })) }
+  Tick { label, at: percent_along(years, Calendar.gregorian.day_of(Date { year, month, day: 1 })) }
 }
