@@ -244,7 +244,7 @@ It's in site/src, and the rules have no vars or views.
 | Clues | figures, ending, clues, entry, smudge_laws, examples |
 | Finding dates | scan, search, relax |
 | Working out what to show | reading, day_count, dateline, citation, timeline_layout, wording |
-| State and views | app, sharing, clue_form, findings, papers, timeline, date_list, working, remedy_list |
+| State and views | app, sharing, clue_form, findings, papers, timeline, date_list, working, offer_list |
 
 The slow model is in almanac.tests and gazetteer.tests, Sweden's almanac is in sweden.tests, and
 dateutil's Easters are in golden/.

@@ -33,7 +33,7 @@ task follow_history {
   restart on router.url
 
   if router.arrival == :back_forward {
-    offer_undo.stop()
+    show_undo.stop()
     @entry = sharing.entry_in_address()
   }
 }
@@ -41,7 +41,7 @@ task follow_history {
 // A second press changes nothing, and so leaves the first one's Undo in place.
 fn replace_entry(next: Entry, notice: Str) {
   if next == @entry { return }
-  offer_undo(@entry, notice)
+  show_undo(@entry, notice)
   step_to(next)
 }
 
@@ -51,7 +51,7 @@ fn step_to(next: Entry) {
   @entry = next
 }
 
-action offer_undo(before: Entry, notice: Text) {
+action show_undo(before: Entry, notice: Text) {
   restart if running
 
   if await toasts.show_with_button(notice, "Undo") { step_to(before) }
@@ -79,7 +79,7 @@ view Page() {
     </header>
     <main>
       // Undo is withdrawn at the next edit, which it would erase.
-      <ClueForm entry={edit @entry} sheet={edit @sheet} on.input={offer_undo.stop()}/>
+      <ClueForm entry={edit @entry} sheet={edit @sheet} on.input={show_undo.stop()}/>
       <div class="findings" tabindex="-1">
         for example in examples if example.entry == @entry {
           <p class="example"><strong>"{example.title}. "</strong> {example.note}</p>

@@ -79,15 +79,15 @@ test "an ending finds no day that England skipped" {
 test "doubting the day empties its field, and every other offer leaves the ending there" {
   tab = open_letter(HeadingEntry { ..march, weekdays: [:monday], day: "2?d" }, 1720, 1720)
   expect tab.texts(css("#verdict h2")) == ["No date fits"]
-  expect tab.count(css("#remedies li")) == 5
-  for (offer, day) in [
+  expect tab.count(css("#offers li")) == 5
+  for (button, day) in [
     ("Show 2 dates: Doubt the letter's weekday", "2?d"),
     ("Show 3 dates: Doubt the letter's month", "2?d"),
     ("Show 4 dates: Doubt the letter's day of the month", ""),
     ("Show 1 date: Start the range in 1719", "2?d"),
     ("Show 1 date: End the range in 1724", "2?d"),
   ] {
-    tab.click(offer)
+    tab.click(button)
     expect tab.value("Day") == day
     tab.back()
   }

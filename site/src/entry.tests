@@ -1,5 +1,5 @@
 import ./helpers { advice_on, legible, tuesday_letter }
-import ./relax { remedies }
+import ./relax { offers }
 
 test "a form reads as its clues" {
   letter = HeadingEntry { weekdays: [:tuesday], months: [:february], day: " 09" }
@@ -72,7 +72,7 @@ test "a mistake in the reply counts only while the reply is switched on" {
     == "The shortest delay is more than the longest."
 }
 
-test "a form that's filled from a remedy reads as that remedy" {
+test "a form that's filled from an offer reads as that offer" {
   entry = Entry {
     letter: HeadingEntry { weekdays: [:monday], months: [:may], day: "1[37]", year: "17??" },
     has_reply: true,
@@ -80,9 +80,9 @@ test "a form that's filled from a remedy reads as that remedy" {
     least: "3",
   }
 
-  for remedy in remedies(entry.clues()) {
+  for offer in offers(entry.clues()) {
     var filled = copy entry
-    filled.fill(remedy.clues)
-    expect filled.clues() == remedy.clues
+    filled.fill(offer.clues)
+    expect filled.clues() == offer.clues
   }
 }

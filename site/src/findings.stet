@@ -2,9 +2,9 @@
 import ./calendar { Day }
 import ./clues { Clues, Heading, Years }
 import ./date_list { DateList }
+import ./offer_list { OfferList }
 import ./papers { Papers }
 import ./place { Place }
-import ./remedy_list { RemedyList }
 import ./search { search }
 import ./timeline { Timeline }
 import ./wording { date_text }
@@ -47,7 +47,7 @@ pub view Findings(clues: Clues, on.relax: Clues) {
       <Working clues={clues} day={day}/>
     </div>
   } else {
-    <RemedyList clues={clues} on.relax={on.relax(value)}/>
+    <OfferList clues={clues} on.relax={on.relax(value)}/>
   }
 }
 

@@ -45,6 +45,6 @@ pub fn advice_on(entry: Entry) -> Text {
 
 // The words under the offer that has this title: a line for each date, and then its button.
 pub fn offer_lines(tab: BrowserTab, title: Str) -> List<Text> {
-  at = tab.texts(css("#remedies h3")).find(title) else panic("{title} should be offered")
-  tab.texts(css("#remedies li:nth-child({at + 1}) :is(p, button)"))
+  at = tab.texts(css("#offers h3")).find(title) else panic("{title} should be offered")
+  tab.texts(css("#offers li:nth-child({at + 1}) :is(p, button)"))
 }

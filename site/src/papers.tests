@@ -50,7 +50,7 @@ test "a zero in front is drawn on a letter and on its reply, and outlasts an off
   tab.click("Jun")
   tab.type("Day", "01")
   expect tab.texts(css(".dateline")) == ["Tuesday, February 09, 17??", "???, June 01, ??"]
-  tab.click(css("#remedies button[aria-label*=delay]"))
+  tab.click(css("#offers button[aria-label*=delay]"))
   expect tab.value("Day") == "01"
   expect tab.texts(css(".dateline .word:nth-child(3)")) == ["09,", "01,"]
 }

@@ -28,35 +28,35 @@ const full_stretch = max(latest_year - earliest_year, longest_delay)
 type Stretch = Int where 0 <= it <= full_stretch
 
 // `clues` has `clue` relaxed, and `days` is what would then fit.
-pub data Remedy { clue: Clue, clues: Clues, days: List<Day> }
+pub data Offer { clue: Clue, clues: Clues, days: List<Day> }
 
-pub fn remedies(clues: Clues) -> List<Remedy> {
+pub fn offers(clues: Clues) -> List<Offer> {
   // A clue is offered exactly when relaxing it would help.
   claim every clue: Clue {
-    (any remedy in result { remedy.clue == clue }) == could_help(clues, clue)
+    (any offer in result { offer.clue == clue }) == could_help(clues, clue)
   }
 
-  claim every remedy in result {
-    keeps_its_word(remedy) and relaxes(clues, remedy.clue, remedy.clues)
+  claim every offer in result {
+    keeps_its_word(offer) and relaxes(clues, offer.clue, offer.clues)
   }
 
   claim if not has_date(clues) {
-    every remedy in result { goes_no_further_than_needed(clues, remedy) }
+    every offer in result { goes_no_further_than_needed(clues, offer) }
   }
 
   claim terminates
   claim never panics except ["deep recursion"]
 
   nothing_fits = search(clues).days.is_empty()
-  var found = List<Remedy>()
+  var found = List<Offer>()
   for at, clue in every_clue {
     // The proof is found without this, but slowly.
     invariant every other: Clue {
-      (any remedy in found { remedy.clue == other })
+      (any offer in found { offer.clue == other })
         == (every_clue[..at].has(other) and could_help(clues, other))
     }
 
-    if remedy_for(clues, clue, nothing_fits) is some(remedy) { found.push(remedy) }
+    if offer_for(clues, clue, nothing_fits) is some(offer) { found.push(offer) }
   }
 
   found
@@ -106,31 +106,31 @@ spec fn could_help(clues: Clues, clue: Clue) -> Bool {
   any looser: Clues { relaxes(clues, clue, looser) and has_date(looser) }
 }
 
-// Whoever takes a remedy gets the dates that it promised, and never an empty list.
-spec fn keeps_its_word(remedy: Remedy) -> Bool {
-  remedy.days.size > 0
-    and ascends(remedy.days)
-    and every day: Day { remedy.days.has(day) == fits(remedy.clues, day) }
+// Whoever takes an offer gets the dates that it promised, and never an empty list.
+spec fn keeps_its_word(offer: Offer) -> Bool {
+  offer.days.size > 0
+    and ascends(offer.days)
+    and every day: Day { offer.days.has(day) == fits(offer.clues, day) }
 }
 
 // Any other way of relaxing the same clue that lets a date in goes at least as far.
-spec fn goes_no_further_than_needed(clues: Clues, remedy: Remedy) -> Bool {
+spec fn goes_no_further_than_needed(clues: Clues, offer: Offer) -> Bool {
   every other: Clues {
-    if relaxes(clues, remedy.clue, other) and has_date(other) {
-      relaxes(remedy.clues, remedy.clue, other)
+    if relaxes(clues, offer.clue, other) and has_date(other) {
+      relaxes(offer.clues, offer.clue, other)
     }
   }
 }
 
-fn remedy_for(clues: Clues, clue: Clue, nothing_fits: Bool) -> Remedy? {
+fn offer_for(clues: Clues, clue: Clue, nothing_fits: Bool) -> Offer? {
   proved require if nothing_fits { not has_date(clues) }
   claim (result is not none) == could_help(clues, clue)
-  claim if result is some(remedy) {
-    remedy.clue == clue and keeps_its_word(remedy) and relaxes(clues, clue, remedy.clues)
+  claim if result is some(offer) {
+    offer.clue == clue and keeps_its_word(offer) and relaxes(clues, clue, offer.clues)
   }
 
-  claim if result is some(remedy) and not has_date(clues) {
-    goes_no_further_than_needed(clues, remedy)
+  claim if result is some(offer) and not has_date(clues) {
+    goes_no_further_than_needed(clues, offer)
   }
 
   // If any way of relaxing the clue helps, the furthest does.
@@ -156,8 +156,8 @@ fn remedy_for(clues: Clues, clue: Clue, nothing_fits: Bool) -> Remedy? {
     invariant has_date(clues) or not has_date(relaxed(clues, clue, too_little))
 
     middle = (too_little + enough) / 2
-    if attempt(clues, clue, middle) is some(remedy) {
-      (best, enough) = (remedy, middle)
+    if attempt(clues, clue, middle) is some(offer) {
+      (best, enough) = (offer, middle)
     } else {
       too_little = middle
     }
@@ -175,12 +175,12 @@ fn remedy_for(clues: Clues, clue: Clue, nothing_fits: Bool) -> Remedy? {
   best
 }
 
-fn attempt(clues: Clues, clue: Clue, stretch: Stretch) -> Remedy? {
+fn attempt(clues: Clues, clue: Clue, stretch: Stretch) -> Offer? {
   claim (result is not none) == has_date(relaxed(clues, clue, stretch))
-  claim if result is some(remedy) {
-    remedy.clue == clue
-      and keeps_its_word(remedy)
-      and identical(remedy.clues, relaxed(clues, clue, stretch))
+  claim if result is some(offer) {
+    offer.clue == clue
+      and keeps_its_word(offer)
+      and identical(offer.clues, relaxed(clues, clue, stretch))
   }
 
   looser = relaxed(clues, clue, stretch)
@@ -189,7 +189,7 @@ fn attempt(clues: Clues, clue: Clue, stretch: Stretch) -> Remedy? {
 
   // The first day is the witness that this helps.
   prove days.has(days[0]) and fits(looser, days[0])
-  Remedy { clue, clues: looser, days }
+  Offer { clue, clues: looser, days }
 }
 
 // A limit is moved outward by `stretch`, and any other clue is given up altogether.

@@ -2,11 +2,11 @@ import ./clues { Delay, Reply, Years }
 import ./helpers { gregorian, julian, legible, tuesday_letter }
 
 fn offered(clues: Clues) -> List<(Clue, Int)> {
-  remedies(clues).map(remedy => (remedy.clue, remedy.days.size))
+  offers(clues).map(offer => (offer.clue, offer.days.size))
 }
 
-fn remedy(clues: Clues, clue: Clue) -> Remedy {
-  remedies(clues).first_where(it => it.clue == clue) else panic("it should be offered")
+fn offer(clues: Clues, clue: Clue) -> Offer {
+  offers(clues).first_where(it => it.clue == clue) else panic("it should be offered")
 }
 
 test "only the clues that would help are offered" {
@@ -20,13 +20,13 @@ test "only the clues that would help are offered" {
     (:letter(:weekday), 1), (:letter(:day), 4), (:letter(:month), 1), (:letter(:year), 4),
     (:letter(:year_start), 1),
   ]
-  expect remedy(clues, :letter(:year_start)).days == [julian(9, :february, 1714)]
+  expect offer(clues, :letter(:year_start)).days == [julian(9, :february, 1714)]
 }
 
 test "the range is stretched just as far as the nearest date on each side" {
   clues = Clues { ..tuesday_letter(), years: Years { from: 1707, to: 1709 } }
-  expect remedy(clues, :first_year).clues.years == Years { from: 1706, to: 1709 }
-  expect remedy(clues, :last_year).clues.years == Years { from: 1707, to: 1712 }
+  expect offer(clues, :first_year).clues.years == Years { from: 1706, to: 1709 }
+  expect offer(clues, :last_year).clues.years == Years { from: 1707, to: 1712 }
 }
 
 test "the delay is stretched just as far as the nearest reply, and a reply can be set aside" {
@@ -38,11 +38,11 @@ test "the delay is stretched just as far as the nearest reply, and a reply can b
     reply: Reply { heading, delay: Delay { least: 16, most: 20 } },
   }
 
-  expect remedy(clues, :least_delay).clues.reply?.delay == Delay { least: 13, most: 20 }
-  expect remedy(clues, :most_delay).clues.reply?.delay == Delay { least: 16, most: 25 }
-  expect remedy(clues, :whole_reply).days
+  expect offer(clues, :least_delay).clues.reply?.delay == Delay { least: 13, most: 20 }
+  expect offer(clues, :most_delay).clues.reply?.delay == Delay { least: 16, most: 25 }
+  expect offer(clues, :whole_reply).days
     == [gregorian(9, :february, 1712), julian(9, :february, 1714)]
-  expect remedy(clues, :reply(:day)).clues.reply?.heading == Heading { ..heading, day: legible("") }
+  expect offer(clues, :reply(:day)).clues.reply?.heading == Heading { ..heading, day: legible("") }
 }
 
 test "doubting the day drops its ending, and every other offer keeps it" {
@@ -56,7 +56,7 @@ test "doubting the day drops its ending, and every other offer keeps it" {
   }
 
   clues = Clues { heading, years: Years { from: 1720, to: 1720 } }
-  expect remedies(clues).map(it => (it.clue, it.clues.heading.ending)) == [
+  expect offers(clues).map(it => (it.clue, it.clues.heading.ending)) == [
     (:letter(:weekday), some(:d)), (:letter(:day), none), (:letter(:month), some(:d)),
     (:first_year, some(:d)), (:last_year, some(:d)),
   ]
@@ -70,9 +70,9 @@ test "nothing is offered when two clues are wrong" {
 test "a range can be stretched from one end of the centuries to the other" {
   first = Heading { months: [:may], year: legible("500"), year_starts: [:january] }
   late = Clues { heading: first, years: Years { from: 2100, to: 2100 } }
-  expect remedy(late, :first_year).clues.years == Years { from: 500, to: 2100 }
+  expect offer(late, :first_year).clues.years == Years { from: 500, to: 2100 }
 
   last = Heading { months: [:may], year: legible("2100"), year_starts: [:january] }
   early = Clues { heading: last, years: Years { from: 500, to: 500 } }
-  expect remedy(early, :last_year).clues.years == Years { from: 500, to: 2100 }
+  expect offer(early, :last_year).clues.years == Years { from: 500, to: 2100 }
 }

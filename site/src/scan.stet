@@ -10,7 +10,7 @@ pub spec fn ascends(days: [Day]) -> Bool {
   }
 }
 
-// Finding remedies takes dozens of scans, so this goes a month at a time, and passes over a wrong
+// Finding offers takes dozens of scans, so this goes a month at a time, and passes over a wrong
 // month or year without looking at its days.
 pub fn scan(heading: Heading, calendar: Calendar, first: Day, last: Day) -> List<Day> {
   claim every day: Day {

@@ -81,7 +81,7 @@ fn form_on(tab: BrowserTab) -> List<Text> {
 
 // This uses the keyboard, since the router can join steps that no press of the pointer divides.
 fn press(tab: BrowserTab, button: Button) {
-  first_offer = css("#remedies li:first-child button")
+  first_offer = css("#offers li:first-child button")
   match button {
     :example(number) => {
       tab.press_in("Examples", "enter")

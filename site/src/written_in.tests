@@ -41,7 +41,7 @@ test "a day that England skipped has five offers, and Back undoes the one that d
   tab = open_letter(letter, 1752, 1752)
   expect tab.texts(css("#verdict > *"))[..2]
     == ["No date fits", "In England, 2 September 1752 was followed by 14 September 1752."]
-  expect tab.texts(css("#remedies :is(h3, button)")) == [
+  expect tab.texts(css("#offers :is(h3, button)")) == [
     "Start the range in 1751", "Show 1 date", "End the range in 1753", "Show 1 date",
     "Doubt the letter's place", "Show 2 dates", "Doubt the letter's month", "Show 11 dates",
     "Doubt the letter's day of the month", "Show 19 dates",
@@ -54,7 +54,7 @@ test "a day that England skipped has five offers, and Back undoes the one that d
 
 test "the place isn't doubted where that wouldn't help" {
   tab = open_letter(HeadingEntry { months: [:february], day: "30", places: [:england] }, 1752, 1752)
-  expect tab.texts(css("#remedies h3"))
+  expect tab.texts(css("#offers h3"))
     == ["Doubt the letter's month", "Doubt the letter's day of the month"]
 }
 

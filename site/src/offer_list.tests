@@ -20,14 +20,14 @@ fn open_impossible_letter() -> BrowserTab {
 test "when nothing fits, each clue that could give way is shown with its dates" {
   tab = open_impossible_letter()
   expect tab.texts(css("#verdict h2")) == ["No date fits"]
-  expect tab.texts(css("#remedies h3")) == [
+  expect tab.texts(css("#offers h3")) == [
     "Allow the letter any start of the year",
     "Doubt the letter's weekday",
     "Doubt the letter's month",
     "Doubt the letter's day of the month",
     "Doubt the letter's written year",
   ]
-  expect tab.texts(css("#remedies li p"))[..8] == [
+  expect tab.texts(css("#offers li p"))[..8] == [
     "Tuesday, 9 February 1714 (Julian, year from 25 March, 1 March or Easter)",
     "Thursday, 9 February 1713 (Gregorian)",
     "Monday, 9 February 1713 (Julian)",
@@ -39,7 +39,7 @@ test "when nothing fits, each clue that could give way is shown with its dates" 
   ]
 }
 
-test "taking a remedy changes that clue in the form, and Undo puts it back" {
+test "taking an offer changes that clue in the form, and Undo puts it back" {
   tab = open_impossible_letter()
   tab.click("Show 2 dates: Doubt the letter's weekday")
   expect tab.texts(css(".row-link")) == ["Thu 9 Feb 1713", "Mon 20 Feb 1713"]
@@ -69,7 +69,7 @@ test "a range and a delay are stretched no further than they need" {
   tab.type("Day", "5")
   tab.type("Shortest delay", "16")
   tab.type("Longest delay", "24")
-  expect tab.texts(css("#remedies h3")).filter(text => not text.starts_with("Doubt")) == [
+  expect tab.texts(css("#offers h3")).filter(text => not text.starts_with("Doubt")) == [
     "Start the range in 1706", "End the range in 1717", "Allow a delay as short as 13 days",
     "Allow a delay as long as 25 days", "Allow the reply either calendar", "Set the reply aside",
   ]
@@ -84,7 +84,7 @@ test "the page says so when no single clue is enough" {
   tab = open_tab("/")
   tab.type("Day", "30")
   tab.type("Year as written", "1650")
-  expect tab.texts(css("#remedies h2")) == ["No single clue is to blame"]
+  expect tab.texts(css("#offers h2")) == ["No single clue is to blame"]
 }
 
 // Every clue here is right, and fits only Tuesday, 20 February 1714. The reply took 13 days.
@@ -140,14 +140,14 @@ fn misread(heading: HeadingEntry, part: Part) -> (HeadingEntry, HeadingEntry) {
 }
 
 // The address holds the whole form, so it shows that nothing else was changed.
-fn expect_mended(wrong: Entry, offer: Str, mended: Entry) {
+fn expect_mended(wrong: Entry, title: Str, mended: Entry) {
   tab = open_tab(link_to(wrong))
-  tab.click("Show 1 date: {offer}")
+  tab.click("Show 1 date: {title}")
   expect tab.texts(css(".row-link")) == ["Tue 20 Feb 1714"]
   expect tab.address() == open_tab(link_to(mended)).address()
 }
 
-table offer_for(part: Part) -> Str {
+table title_for(part: Part) -> Str {
   :weekday    => "Doubt the SHEET's weekday"
   :day        => "Doubt the SHEET's day of the month"
   :month      => "Doubt the SHEET's month"
@@ -163,7 +163,7 @@ test "whichever part of the letter was misread, its offer brings back the true d
   (wrong, blank) = misread(sound_entry.letter, part)
   expect_mended(
     Entry { ..sound_entry, letter: wrong },
-    offer_for(part).replace("SHEET", "letter"),
+    title_for(part).replace("SHEET", "letter"),
     Entry { ..sound_entry, letter: blank },
   )
 }
@@ -173,7 +173,7 @@ test "whichever part of the reply was misread, its offer or setting it aside fin
   part = each(Part.all)
   (wrong, blank) = misread(sound_entry.reply, part)
   entry = Entry { ..sound_entry, reply: wrong }
-  expect_mended(entry, offer_for(part).replace("SHEET", "reply"), Entry { ..entry, reply: blank })
+  expect_mended(entry, title_for(part).replace("SHEET", "reply"), Entry { ..entry, reply: blank })
   expect_mended(entry, "Set the reply aside", Entry { ..entry, has_reply: false })
 }
 
@@ -204,7 +204,7 @@ test "whichever limit was too tight, its offer moves it just as far as the true 
 test "an offer to doubt the written year says what the writer would have put" {
   letter = HeadingEntry { ..sound_entry.letter, year: "1714" }
   tab = open_letter(letter, 1710, 1716)
-  expect tab.texts(css("#remedies li:nth-child(3) :is(h3, p)"))
+  expect tab.texts(css("#offers li:nth-child(3) :is(h3, p)"))
     == ["Doubt the letter's written year", "Tuesday, 9 February 1714 (Julian, written 1713)"]
 }
 
@@ -230,7 +230,7 @@ test "an offer names the earliest reply, and counts any later ones within its ow
     most: "20",
   }))
 
-  expect tab.count(css("#remedies li")) == 5
+  expect tab.count(css("#offers li")) == 5
   expect offer_lines(tab, "Doubt the reply's day of the month")[0]
     == "Tuesday, 1 March 1720 (Julian), answered on Tuesday, 1 March 1720 (Julian), or on 20 later days"
   expect offer_lines(tab, "Allow a delay as long as 29 days")[0]
@@ -252,7 +252,7 @@ test "an offer counts every reply in the longest delay that's allowed, which is 
     most: "1500",
   }))
 
-  expect tab.texts(css("#remedies h3")) == ["Doubt the reply's written year", "Set the reply aside"]
+  expect tab.texts(css("#offers h3")) == ["Doubt the reply's written year", "Set the reply aside"]
   expect offer_lines(tab, "Doubt the reply's written year")[0]
     == "Tuesday, 1 March 1720 (Julian), answered on Tuesday, 1 March 1720 (Julian, written 1720 or 1719), or on 1,500 later days"
   tab.click("The reply")
@@ -288,7 +288,7 @@ test "an offer's date says what the doubted clue would have been" (
     }
 
     clue = if is_on_reply { Clue.reply(part) } else { Clue.letter(part) }
-    words = outcome(Remedy { clue, clues, days: [leaf.day] }, leaf.day)
+    words = outcome(Offer { clue, clues, days: [leaf.day] }, leaf.day)
     (of_letter, of_reply) = words.cut_text("answered on")
     expect (of_reply else of_letter).contains(truth)
   }
@@ -304,7 +304,7 @@ test "any offer's date accounts for every reply that the almanac has for it" (
   findings = answered.findings()
   for finding in findings[..min(findings.size, 5)] {
     day = finding.leaf.day
-    words = outcome(Remedy { clue, clues, days: [day] }, day)
+    words = outcome(Offer { clue, clues, days: [day] }, day)
     first = finding.replies[0]
     expect Calendar.all.any(
       it => words.contains(

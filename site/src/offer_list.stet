@@ -2,17 +2,17 @@
 import ./calendar { Day, weekday_of }
 import ./clues { Clues }
 import ./reading { Reading, answers, letter_readings, readings }
-import ./relax { Part, Remedy, remedies }
+import ./relax { Part, Offer, offers }
 import ./wording { date_text, either }
 import ./year_start { YearStart }
 
 const dates_shown = 2
 
-pub view RemedyList(clues: Clues, on.relax: Clues) {
-  // The fewer dates a remedy lets in, the more it tells the archivist.
-  live offered = remedies(clues).sorted_by(remedy => remedy.days.size)
+pub view OfferList(clues: Clues, on.relax: Clues) {
+  // The fewer dates an offer lets in, the more it tells the archivist.
+  live offered = offers(clues).sorted_by(offer => offer.days.size)
 
-  <section id="remedies" class="panel">
+  <section id="offers" class="panel">
     if @offered.is_empty() {
       <hgroup>
         <h2>"No single clue is to blame"</h2>
@@ -26,34 +26,36 @@ pub view RemedyList(clues: Clues, on.relax: Clues) {
         <p>"Any one of these is enough, with the other clues left as they are."</p>
       </hgroup>
       <ul>
-        for i, remedy in @offered key i {
-          <RemedyRow remedy={remedy} on.accept={on.relax(remedy.clues)}/>
+        for i, offer in @offered key i {
+          <OfferRow offer={offer} on.accept={on.relax(offer.clues)}/>
         }
       </ul>
     }
   </section>
 }
 
-view RemedyRow(remedy: Remedy, on.accept) {
-  count = remedy.days.size
-  offer = "Show {count.with_noun("date", "dates")}"
+view OfferRow(offer: Offer, on.accept) {
+  count = offer.days.size
+  button_text = "Show {count.with_noun("date", "dates")}"
 
   <li>
     <div>
-      <h3>{proposal(remedy)}</h3>
-      for day in remedy.days[..min(count, dates_shown)] { <p>{outcome(remedy, day)}</p> }
+      <h3>{title_of(offer)}</h3>
+      for day in offer.days[..min(count, dates_shown)] { <p>{outcome(offer, day)}</p> }
       if count > dates_shown { <p>"and {(count - dates_shown).with_commas()} more"</p> }
     </div>
-    <button aria-label="{offer}: {proposal(remedy)}" on.click={on.accept()}>{offer}</button>
+    <button aria-label="{button_text}: {title_of(offer)}" on.click={on.accept()}>
+      {button_text}
+    </button>
   </li>
 }
 
-fn proposal(remedy: Remedy) -> Text {
-  match (remedy.clue, remedy.clues.reply) {
+fn title_of(offer: Offer) -> Text {
+  match (offer.clue, offer.clues.reply) {
     (:letter(part), _) => doubt(part, "letter")
     (:reply(part), _) => doubt(part, "reply")
-    (:first_year, _) => "Start the range in {remedy.clues.years.from}"
-    (:last_year, _) => "End the range in {remedy.clues.years.to}"
+    (:first_year, _) => "Start the range in {offer.clues.years.from}"
+    (:last_year, _) => "End the range in {offer.clues.years.to}"
     (:least_delay, some(reply)) =>
       "Allow a delay as short as {reply.delay.least.with_noun("day", "days")}"
     (:most_delay, some(reply)) =>
@@ -73,13 +75,13 @@ fn doubt(part: Part, sheet: Str) -> Text {
 }
 
 // Says what the doubted clue would have to have been.
-fn outcome(remedy: Remedy, day: Day) -> Text {
-  in_letter = if remedy.clue is :letter(part) { some(part) } else { none }
-  letter = describe(day, letter_readings(remedy.clues, day), in_letter)
-  reply = remedy.clues.reply else return letter
-  replies = answers(remedy.clues, day)
+fn outcome(offer: Offer, day: Day) -> Text {
+  in_letter = if offer.clue is :letter(part) { some(part) } else { none }
+  letter = describe(day, letter_readings(offer.clues, day), in_letter)
+  reply = offer.clues.reply else return letter
+  replies = answers(offer.clues, day)
   earliest = replies.first() else panic("a day that fits has an answer")
-  in_reply = if remedy.clue is :reply(part) { some(part) } else { none }
+  in_reply = if offer.clue is :reply(part) { some(part) } else { none }
   answered = describe(earliest, readings(reply.heading, earliest), in_reply)
   others = if replies.size > 1 { ", or on {(replies.size - 1).with_noun("later day")}" } else { "" }
   "{letter}, answered on {answered}{others}"
