@@ -91,7 +91,7 @@ view DateFields(edit heading: HeadingEntry) {
     <small>
       "Type ? for a smudged figure, or [17] for a 1 or a 7. A day may have its ending, as in 9th or 2?d."
     </small>
-    <Advice text={advice_on(() => @heading.day_and_ending())}/>
+    <Advice text={advice_on(() => @heading.day_clue())}/>
     <Advice text={advice_on(() => @heading.year_figures())}/>
   </div>
 }

@@ -1,6 +1,6 @@
 // What the archivist knows, and what it means for a day to fit that.
 import ./calendar { Calendar, Day, Month, Weekday, first_gregorian_day, weekday_of }
-import ./ending { Ending }
+import ./day_clue { DayClue }
 import ./figures { Figures }
 import ./place { Place, was_custom }
 import ./year_start { YearStart }
@@ -25,8 +25,7 @@ pub data Delay { least: Wait, most: Wait } where least <= most
 pub data Heading {
   weekdays: List<Weekday> = [],
   months: List<Month> = [],
-  day: Figures = Figures {},
-  ending: Ending? = none,
+  day: DayClue = DayClue {},
   year: Figures = Figures {},
   places: List<Place> = [],
   calendars: List<Calendar> = [],
@@ -72,7 +71,7 @@ pub spec fn could_write(heading: Heading, calendar: Calendar, day: Day) -> Bool 
     and allows(heading.calendars, calendar)
     and allows(heading.weekdays, weekday_of(day))
     and allows(heading.months, calendar.date_of(day).month)
-    and heading.allows_day(calendar.date_of(day).day)
+    and heading.day.allows(calendar.date_of(day).day)
     and any start: YearStart { could_start(heading, start, calendar, day) }
 }
 
@@ -91,17 +90,8 @@ pub fn Heading.fits_in(self, calendar: Calendar, day: Day) -> Bool {
   if calendar == :gregorian and day < first_gregorian_day { return false }
 
   date = calendar.date_of(day)
-  if not allows(@months, date.month) or not @allows_day(date.day) { return false }
+  if not allows(@months, date.month) or not @day.allows(date.day) { return false }
   YearStart.all.any(start => @fits_year(start, calendar, day))
-}
-
-pub fn Heading.allows_day(self, day: Int) -> Bool {
-  claim result
-    == (@day.allow(:day, day)
-      and if @ending is some(ending) { ending.goes_with(day) } else { true })
-
-  if @ending is some(ending) and not ending.goes_with(day) { return false }
-  @day.allow(:day, day)
 }
 
 pub fn Heading.fits_year(self, start: YearStart, calendar: Calendar, day: Day) -> Bool {

@@ -1,6 +1,7 @@
 // A heading as it looks on the paper, with its smudges filled in from one reading.
 import ./calendar { Day, weekday_of }
 import ./clues { Heading }
+import ./day_clue { DayClue }
 import ./figures { Figures }
 import ./reading { Reading }
 
@@ -12,14 +13,19 @@ pub data Guess { day: Day, reading: Reading }
 pub fn dateline(heading: Heading, guess: Guess?) -> List<List<Stroke>> {
   weekday = word(heading.weekdays.map(it => it.label), guess.map(it => weekday_of(it.day).label))
   month = word(heading.months.map(it => it.label), guess.map(it => it.reading.date.month.label))
-  var day = number(heading.day, guess.map(it => it.reading.date.day))
-  if heading.ending is some(ending) { day.push(:raised(ending.name)) }
+  day = day_of_month(heading.day, guess.map(it => it.reading.date.day))
   year = number(heading.year, guess.map(it => it.reading.years[0].number))
   [[weekday, :clear(",")], [month], day + [Stroke.clear(",")], year]
 }
 
 fn word(possible: [Str], guess: Str?) -> Stroke {
   if possible is [only] { :clear(only) } else { :smudge(guess else "???") }
+}
+
+fn day_of_month(clue: DayClue, guess: Int?) -> List<Stroke> {
+  var strokes = number(clue.figures, guess)
+  if clue.ending is some(ending) { strokes.push(:raised(ending.name)) }
+  strokes
 }
 
 fn number(figures: Figures, guess: Int?) -> List<Stroke> {

@@ -1,5 +1,4 @@
 // The letters after a day's figures, as in 9th or 22d.
-import ./figures { Figures, notated }
 
 pub type Ending = st | nd | rd | d | th
 
@@ -27,34 +26,4 @@ spec fn could_end(ending: Ending, day: Int) -> Bool {
     :d => last == 2 or last == 3
     :th => true
   }
-}
-
-// Parts a typed day into its figures and any ending, which has to come straight after them.
-pub fn cut_ending(typed: Str) -> (Str, Ending?) {
-  claim every figures: Figures {
-    every ending: Ending? {
-      spells_day(typed.trim().bytes, figures, ending)
-        == (notated(result.0.trim().bytes) == some(figures.items) and result.1 == ending)
-    }
-  }
-
-  text = typed.trim()
-  for ending in Ending.all {
-    at = text.size - ending.name.size
-    follows_figure = at > 0 and text[at - 1] is '0'..='9' | '?' | ']'
-    if follows_figure and text.bytes[at..].equals_no_case_ascii(ending.name) {
-      return (text[..at], ending)
-    }
-  }
-
-  (text, none)
-}
-
-// Whether some text is just these figures, and then just this ending in letters of either case.
-pub spec fn spells_day(text: [u8], figures: Figures, ending: Ending?) -> Bool {
-  some(letters) = ending else return notated(text) == some(figures.items)
-  at = text.size - letters.name.size
-  at > 0
-    and notated(text[..at]) == some(figures.items)
-    and text[at..].equals_no_case_ascii(letters.name)
 }

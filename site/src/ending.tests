@@ -1,9 +1,9 @@
-import ./clues { Heading }
+import ./day_clue { DayClue }
 import ./helpers { legible }
 
 fn days(figures: Str, ending: Ending) -> List<Int> {
-  heading = Heading { day: legible(figures), ending }
-  List.filled_by(31, i => i + 1).filter(day => heading.allows_day(day))
+  clue = DayClue { figures: legible(figures), ending }
+  List.filled_by(31, i => i + 1).filter(day => clue.allows(day))
 }
 
 test "an ending keeps its own days, of those that the figures allow" {

@@ -4,7 +4,7 @@ import ./calendar { Calendar, Month, Weekday }
 import ./clues {
   Clues, Delay, Heading, Reply, Wait, Year, Years, earliest_year, latest_year, longest_delay,
 }
-import ./ending { Ending, cut_ending, spells_day }
+import ./day_clue { DayClue, spells_day }
 import ./figures { Figures, Unit, notated, without_idle_zeros }
 import ./place { Place }
 import ./relax { Clue, relaxes }
@@ -67,8 +67,8 @@ pub spec fn Entry.says(self, clues: Clues) -> Bool {
 pub spec fn HeadingEntry.says(self, heading: Heading) -> Bool {
   heading.weekdays == @weekdays
     and heading.months == @months
-    and spells_day(@day.trim().bytes, heading.day, heading.ending)
-    and could_be_a_day(heading.day, heading.ending)
+    and spells_day(@day.trim().bytes, heading.day)
+    and could_be_a_day(heading.day)
     and says_figures(@year, :year, heading.year)
     and could_be_between(heading.year, :year, 499, 2101)
     and heading.places == @places
@@ -86,9 +86,10 @@ spec fn could_be_between(figures: Figures, unit: Unit, least: Int, most: Int) ->
   any number: Int { least <= number <= most and figures.allow(unit, number) }
 }
 
-spec fn could_be_a_day(figures: Figures, ending: Ending?) -> Bool {
+spec fn could_be_a_day(clue: DayClue) -> Bool {
   any day in 1..=31 {
-    figures.allow(:day, day) and if ending is some(letters) { letters.goes_with(day) } else { true }
+    clue.figures.allow(:day, day)
+      and if clue.ending is some(ending) { ending.goes_with(day) } else { true }
   }
 }
 
@@ -98,12 +99,10 @@ pub fn HeadingEntry.heading(self) -> Heading {
     if @says(heading) { succeeds and result == heading }
   }
 
-  (day, ending) = @day_and_ending()
   Heading {
     weekdays: @weekdays,
     months: @months,
-    day,
-    ending,
+    day: @day_clue(),
     year: @year_figures(),
     places: @places,
     calendars: @calendars,
@@ -111,28 +110,28 @@ pub fn HeadingEntry.heading(self) -> Heading {
   }
 }
 
-pub fn HeadingEntry.day_and_ending(self) -> (Figures, Ending?) {
+pub fn HeadingEntry.day_clue(self) -> DayClue {
   claim if succeeds {
-    spells_day(@day.trim().bytes, result.0, result.1) and could_be_a_day(result.0, result.1)
+    spells_day(@day.trim().bytes, result) and could_be_a_day(result)
   }
 
-  claim every figures: Figures {
-    every ending: Ending? {
-      if spells_day(@day.trim().bytes, figures, ending) and could_be_a_day(figures, ending) {
-        succeeds and result == (figures, ending)
-      }
+  claim every clue: DayClue {
+    if spells_day(@day.trim().bytes, clue) and could_be_a_day(clue) { succeeds and result == clue }
+  }
+
+  var is_ending_to_blame = false
+  if DayClue.read(@day) is some(clue) {
+    for day in 1..=31 {
+      if clue.allows(day) { return clue }
+      if clue.figures.allow(:day, day) { is_ending_to_blame = true }
     }
   }
 
-  (typed, ending) = cut_ending(@day)
-  figures = figures_between(typed, :day, 1, 31)
-    else fail Mistake { advice: "Give a day from 1 to 31, such as 9, 1? or 2[38]." }
-  letters = ending else return (figures, none)
-  for day in 1..=31 {
-    if figures.allow(:day, day) and letters.goes_with(day) { return (figures, ending) }
+  if is_ending_to_blame {
+    fail Mistake { advice: "No day has those figures and that ending." }
   }
 
-  fail Mistake { advice: "No day has those figures and that ending." }
+  fail Mistake { advice: "Give a day from 1 to 31, such as 9, 1? or 2[38]." }
 }
 
 pub fn HeadingEntry.year_figures(self) -> Figures {
@@ -215,15 +214,14 @@ pub fn Entry.fill(edit self, clues: Clues) {
 }
 
 fn entry_for(heading: Heading) -> HeadingEntry {
-  claim if can_type_day(heading.day, heading.ending)
-      and can_be_typed(heading.year, :year, 499, 2101) {
+  claim if can_type_day(heading.day) and can_be_typed(heading.year, :year, 499, 2101) {
     result.says(heading)
   }
 
   HeadingEntry {
     weekdays: heading.weekdays,
     months: heading.months,
-    day: heading.day.typed() + (heading.ending?.name else ""),
+    day: heading.day.typed(),
     year: heading.year.typed(),
     places: heading.places,
     calendars: heading.calendars,
@@ -231,8 +229,8 @@ fn entry_for(heading: Heading) -> HeadingEntry {
   }
 }
 
-spec fn can_type_day(figures: Figures, ending: Ending?) -> Bool {
-  could_be_a_day(figures, ending) and (ending is none or figures.items.size > 0)
+spec fn can_type_day(clue: DayClue) -> Bool {
+  could_be_a_day(clue) and (clue.ending is none or clue.figures.items.size > 0)
 }
 
 spec fn can_be_typed(figures: Figures, unit: Unit, least: Int, most: Int) -> Bool {

@@ -1,10 +1,11 @@
+import ./ending { Ending }
 import ./helpers { advice_on, legible, tuesday_letter }
 import ./relax { offers }
 
 test "a form reads as its clues" {
   letter = HeadingEntry { weekdays: [:tuesday], months: [:february], day: " 09" }
   var expected = tuesday_letter()
-  expected.heading.day.items.insert(0, :one_of([0]))
+  expected.heading.day.figures.items.insert(0, :one_of([0]))
   expect Entry { letter, from: "1700 ", to: "1729" }.clues() == expected
 }
 
@@ -48,7 +49,7 @@ test "an ending may be in small letters or capitals, and is put back in small on
   )
   var entry = Entry { letter: HeadingEntry { day } }
   clues = entry.clues()
-  expect clues.heading == Heading { day: legible(figures), ending }
+  expect clues.heading == Heading { day: DayClue { figures: legible(figures), ending } }
   entry.fill(clues)
   expect entry.letter.day == day.trim().lower_ascii()
 }

@@ -53,7 +53,7 @@ pub view Findings(clues: Clues, on.relax: Clues) {
 
 // One ? may have been typed for a blot that hides two figures.
 view LoneSmudgeNote(sheet: Str, heading: Heading) {
-  if heading.day.is_lone_smudge() {
+  if heading.day.figures.is_lone_smudge() {
     <p class="lone-smudge">
       "A lone ? in the {sheet}'s day means 1 to 9. Type ?? if it may have two figures."
     </p>

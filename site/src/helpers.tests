@@ -3,6 +3,7 @@ import json
 import test_tabs { BrowserTab, css, open_tab }
 import ./calendar { Calendar, Date, Day, Month }
 import ./clues { Clues, Heading, Years }
+import ./day_clue { DayClue }
 import ./entry { Entry, HeadingEntry }
 import ./figures { Figures }
 
@@ -19,10 +20,12 @@ pub fn legible(typed: Str) -> Figures {
   Figures.read(typed, :day) else panic("{typed} should read")
 }
 
+pub fn legible_day(typed: Str) -> DayClue { DayClue.read(typed) else panic("{typed} should read") }
+
 // A letter of 1700 to 1729 that's headed only "Tuesday, February 9".
 pub fn tuesday_letter() -> Clues {
   Clues {
-    heading: Heading { weekdays: [:tuesday], months: [:february], day: legible("9") },
+    heading: Heading { weekdays: [:tuesday], months: [:february], day: legible_day("9") },
     years: Years { from: 1700, to: 1729 },
   }
 }

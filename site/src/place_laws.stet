@@ -50,7 +50,7 @@ pub proof fn no_place_rules_nothing_out(heading: Heading, calendar: Calendar, da
       and allows(heading.calendars, calendar)
       and allows(heading.weekdays, weekday_of(day))
       and allows(heading.months, date.month)
-      and heading.allows_day(date.day)
+      and heading.day.allows(date.day)
       and any start: YearStart {
         allows(heading.year_starts, start)
           and heading.year.allow(:year, start.written_year(calendar, day))

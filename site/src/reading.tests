@@ -3,7 +3,7 @@ import ./almanac { Case, almanacs }
 import ./calendar { Month, Weekday }
 import ./clues { Years }
 import ./gazetteer { listing_of, was_used }
-import ./helpers { legible }
+import ./helpers { legible, legible_day }
 import ./place { Place }
 import ./search { search }
 import ./timeline_layout { marks }
@@ -24,7 +24,7 @@ test "the list and the timeline have just what the almanac has" (
   heading = Heading {
     weekdays,
     months,
-    day: legible("{tens}?"),
+    day: legible_day("{tens}?"),
     year: legible("1??[891]"),
     year_starts: [:lady_day],
   }

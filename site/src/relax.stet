@@ -1,6 +1,7 @@
 // When nothing fits, finds each single clue that would let some date in if it were relaxed.
 import ./calendar { Day }
 import ./clues { Clues, Heading, Reply, earliest_year, fits, latest_year, longest_delay }
+import ./day_clue { DayClue }
 import ./figures { Figures }
 import ./scan { ascends }
 import ./search { search }
@@ -84,8 +85,8 @@ spec fn relaxes_reply(reply: Reply, clue: Clue, looser: Reply) -> Bool {
 spec fn gives_up(heading: Heading, part: Part?, looser: Heading) -> Bool {
   looser.weekdays == (if part == :weekday { [] } else { heading.weekdays })
     and looser.months == (if part == :month { [] } else { heading.months })
-    and looser.day.items == (if part == :day { [] } else { heading.day.items })
-    and looser.ending == (if part == :day { none } else { heading.ending })
+    and looser.day.figures.items == (if part == :day { [] } else { heading.day.figures.items })
+    and looser.day.ending == (if part == :day { none } else { heading.day.ending })
     and looser.year.items == (if part == :year { [] } else { heading.year.items })
     and looser.places == (if part == :place { [] } else { heading.places })
     and looser.calendars == (if part == :calendar { [] } else { heading.calendars })
@@ -217,7 +218,7 @@ fn relaxed(clues: Clues, clue: Clue, stretch: Stretch) -> Clues {
 fn forget(edit heading: Heading, part: Part) {
   match part {
     :weekday => heading.weekdays = []
-    :day => (heading.day, heading.ending) = (Figures {}, none)
+    :day => heading.day = DayClue {}
     :month => heading.months = []
     :year => heading.year = Figures {}
     :calendar => heading.calendars = []

@@ -1,5 +1,5 @@
 import ./clues { Delay, Reply, Years }
-import ./helpers { gregorian, julian, legible, tuesday_letter }
+import ./helpers { gregorian, julian, legible, legible_day, tuesday_letter }
 
 fn offered(clues: Clues) -> List<(Clue, Int)> {
   offers(clues).map(offer => (offer.clue, offer.days.size))
@@ -31,7 +31,7 @@ test "the range is stretched just as far as the nearest date on each side" {
 
 test "the delay is stretched just as far as the nearest reply, and a reply can be set aside" {
   // Gregorian 5 March came 25 days after the letter of 1712, and 13 after that of 1714.
-  heading = Heading { months: [:march], day: legible("5"), calendars: [:gregorian] }
+  heading = Heading { months: [:march], day: legible_day("5"), calendars: [:gregorian] }
   clues = Clues {
     ..tuesday_letter(),
     years: Years { from: 1710, to: 1715 },
@@ -42,7 +42,8 @@ test "the delay is stretched just as far as the nearest reply, and a reply can b
   expect offer(clues, :most_delay).clues.reply?.delay == Delay { least: 16, most: 25 }
   expect offer(clues, :whole_reply).days
     == [gregorian(9, :february, 1712), julian(9, :february, 1714)]
-  expect offer(clues, :reply(:day)).clues.reply?.heading == Heading { ..heading, day: legible("") }
+  expect offer(clues, :reply(:day)).clues.reply?.heading
+    == Heading { ..heading, day: legible_day("") }
 }
 
 test "doubting the day drops its ending, and every other offer keeps it" {
@@ -50,20 +51,19 @@ test "doubting the day drops its ending, and every other offer keeps it" {
   heading = Heading {
     weekdays: [:monday],
     months: [:march],
-    day: legible("2?"),
-    ending: :d,
+    day: legible_day("2?d"),
     places: [:england],
   }
 
   clues = Clues { heading, years: Years { from: 1720, to: 1720 } }
-  expect offers(clues).map(it => (it.clue, it.clues.heading.ending)) == [
+  expect offers(clues).map(it => (it.clue, it.clues.heading.day.ending)) == [
     (:letter(:weekday), some(:d)), (:letter(:day), none), (:letter(:month), some(:d)),
     (:first_year, some(:d)), (:last_year, some(:d)),
   ]
 }
 
 test "nothing is offered when two clues are wrong" {
-  heading = Heading { months: [:february], day: legible("30"), year: legible("1650") }
+  heading = Heading { months: [:february], day: legible_day("30"), year: legible("1650") }
   expect offered(Clues { heading, years: Years { from: 1700, to: 1729 } }) == []
 }
 

@@ -51,7 +51,7 @@ pub fn scan(heading: Heading, calendar: Calendar, first: Day, last: Day) -> List
           days.has(other) == (first <= other < day and could_write(heading, calendar, other))
         }
 
-        if heading.allows_day(date.day + day - next) and heading.fits_in(calendar, day) {
+        if heading.day.allows(date.day + day - next) and heading.fits_in(calendar, day) {
           days.push(day)
         }
       }

@@ -1,5 +1,5 @@
 import ./clues { Delay, Heading, Year, Years }
-import ./helpers { gregorian, julian, legible, tuesday_letter }
+import ./helpers { gregorian, julian, legible, legible_day, tuesday_letter }
 
 fn days_headed(heading: Heading, from: Year, to: Year) -> List<Day> {
   search(Clues { heading, years: Years { from, to } }).days
@@ -26,7 +26,7 @@ test "a year that began at Easter could have a date twice, or not at all" {
   // Easter fell on 31 March 1499, 19 April 1500 and 11 April 1501.
   var heading = Heading {
     months: [:april],
-    day: legible("15"),
+    day: legible_day("15"),
     year: legible("1499"),
     year_starts: [:easter],
   }
@@ -37,7 +37,7 @@ test "a year that began at Easter could have a date twice, or not at all" {
 }
 
 test "nobody wrote a Gregorian date before 15 October 1582" {
-  heading = Heading { months: [:october], day: legible("1[45]"), calendars: [:gregorian] }
+  heading = Heading { months: [:october], day: legible_day("1[45]"), calendars: [:gregorian] }
   expect days_headed(heading, 1500, 1582) == [gregorian(15, :october, 1582)]
 }
 
@@ -49,7 +49,7 @@ test "the range has its first and last days, in the writer's calendar" {
 
 test "a reply keeps the days that are within the delay, counting both of its ends" {
   var clues = tuesday_letter()
-  heading = Heading { months: [:march], day: legible("5"), calendars: [:gregorian] }
+  heading = Heading { months: [:march], day: legible_day("5"), calendars: [:gregorian] }
   clues.reply = Reply { heading, delay: Delay { least: 14, most: 24 } }
   found = search(clues)
   expect found.days == [
@@ -66,7 +66,7 @@ test "a reply may come after the range has ended" {
   reply = Reply {
     heading: Heading {
       months: [:january],
-      day: legible("2"),
+      day: legible_day("2"),
       year: legible("1701"),
       calendars: [:julian],
       year_starts: [:january],

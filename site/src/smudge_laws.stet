@@ -1,7 +1,7 @@
 // Knowing less about a day never rules a date out. Nothing here runs in the page.
 import ./calendar { Calendar, Day }
 import ./clues { Clues, Heading, could_write, fits }
-import ./ending { Ending, cut_ending, spells_day }
+import ./day_clue { DayClue, spells_day }
 import ./entry { Entry, HeadingEntry }
 import ./figures { Figure, Figures, notated }
 
@@ -22,13 +22,12 @@ pub proof fn smudging_loses_no_date(clear: Entry, smudged: Entry, clues: Clues, 
 
 spec fn smudges_day(clear: HeadingEntry, smudged: HeadingEntry) -> Bool {
   smudged == clear
-    or (smudged == HeadingEntry { ..clear, day: smudged.day } and any before: Figures {
-      any after: Figures {
-        smudges(before.items, after.items) and any ending: Ending? {
-          spells_day(clear.day.trim().bytes, before, ending)
-            and (spells_day(smudged.day.trim().bytes, after, ending)
-              or spells_day(smudged.day.trim().bytes, after, none))
-        }
+    or (smudged == HeadingEntry { ..clear, day: smudged.day } and any before: DayClue {
+      any after: DayClue {
+        spells_day(clear.day.trim().bytes, before)
+          and spells_day(smudged.day.trim().bytes, after)
+          and smudges(before.figures.items, after.figures.items)
+          and (after.ending == before.ending or after.ending is none)
       }
     })
 }
@@ -50,15 +49,12 @@ proof fn heading_loses_no_day(clear: HeadingEntry, smudged: HeadingEntry, headin
     }
   }
 
-  (typed, ending) = cut_ending(smudged.day)
-  if Figures.read(typed, :day) is some(figures) {
+  if DayClue.read(smudged.day) is some(clue) {
     prove every number in 1..=31 {
-      if heading.allows_day(number) {
-        Heading { ..heading, day: figures, ending }.allows_day(number)
-      }
+      if heading.day.allows(number) { clue.allows(number) }
     }
 
-    prove smudged.says(Heading { ..heading, day: figures, ending })
+    prove smudged.says(Heading { ..heading, day: clue })
   }
 }
 
@@ -66,14 +62,14 @@ proof fn heading_loses_no_day(clear: HeadingEntry, smudged: HeadingEntry, headin
 pub proof fn no_ending_rules_nothing_out(entry: HeadingEntry, figures: Figures, heading: Heading) {
   require notated(entry.day.trim().bytes) == some(figures.items)
   claim if any number in 1..=31 { figures.allow(:day, number) } {
-    entry.day_and_ending() returns found and found == (figures, none)
+    entry.day_clue() returns found and found == DayClue { figures, ending: none }
   }
 
   claim if entry.says(heading) {
-    every number in 1..=31 { heading.allows_day(number) == figures.allow(:day, number) }
+    every number in 1..=31 { heading.day.allows(number) == figures.allow(:day, number) }
   }
 
-  prove spells_day(entry.day.trim().bytes, figures, none)
+  prove spells_day(entry.day.trim().bytes, DayClue { figures, ending: none })
 }
 
 // Put th after the figures of a day, on a letter or its reply. The form is accepted just if it was
@@ -96,8 +92,8 @@ pub proof fn th_changes_no_date(plain: Entry, ended: Entry, clues: Clues, day: D
 spec fn adds_th(plain: HeadingEntry, ended: HeadingEntry) -> Bool {
   ended == plain
     or (ended == HeadingEntry { ..plain, day: ended.day } and any figures: Figures {
-      spells_day(plain.day.trim().bytes, figures, none)
-        and spells_day(ended.day.trim().bytes, figures, Ending.th)
+      spells_day(plain.day.trim().bytes, DayClue { figures, ending: none })
+        and spells_day(ended.day.trim().bytes, DayClue { figures, ending: :th })
     })
 }
 
