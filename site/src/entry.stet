@@ -5,7 +5,7 @@ import ./clues {
   Clues, Delay, Heading, Reply, Wait, Year, Years, earliest_year, latest_year, longest_delay,
 }
 import ./day_clue { DayClue, spells_day }
-import ./figures { Figures, Unit, notated, without_idle_zeros }
+import ./figures { Figures, notated, without_idle_zeros }
 import ./place { Place }
 import ./relax { Clue, relaxes }
 import ./year_start { YearStart }
@@ -69,8 +69,8 @@ pub spec fn HeadingEntry.says(self, heading: Heading) -> Bool {
     and heading.months == @months
     and spells_day(@day.trim().bytes, heading.day)
     and could_be_a_day(heading.day)
-    and says_figures(@year, :year, heading.year)
-    and could_be_between(heading.year, :year, 499, 2101)
+    and spells_year(@year, heading.year)
+    and could_be_a_year(heading.year)
     and heading.places == @places
     and heading.calendars == @calendars
     and heading.year_starts == @year_starts
@@ -78,12 +78,14 @@ pub spec fn HeadingEntry.says(self, heading: Heading) -> Bool {
 
 spec fn says_number(typed: Str, number: Int) -> Bool { parsed_int(typed.trim()) == some(number) }
 
-spec fn says_figures(typed: Str, unit: Unit, figures: Figures) -> Bool {
-  notated(typed.trim().bytes) is some(items) and figures.items == without_idle_zeros(items, unit)
+spec fn spells_year(typed: Str, figures: Figures) -> Bool {
+  notated(typed.trim().bytes) is some(items) and figures.items == without_idle_zeros(items, :year)
 }
 
-spec fn could_be_between(figures: Figures, unit: Unit, least: Int, most: Int) -> Bool {
-  any number: Int { least <= number <= most and figures.allow(unit, number) }
+// A writer could still have put 499 early in 500, and already 2101 late in 2100. The code is held
+// to these bounds, so they mustn't come from its constants.
+spec fn could_be_a_year(figures: Figures) -> Bool {
+  any year: Int { 499 <= year <= 2101 and figures.allow(:year, year) }
 }
 
 spec fn could_be_a_day(clue: DayClue) -> Bool {
@@ -135,36 +137,27 @@ pub fn HeadingEntry.day_clue(self) -> DayClue {
 }
 
 pub fn HeadingEntry.year_figures(self) -> Figures {
+  claim if succeeds { spells_year(@year, result) and could_be_a_year(result) }
+  claim every figures: Figures {
+    if spells_year(@year, figures) and could_be_a_year(figures) { succeeds and result == figures }
+  }
+
   if @year.has('/') {
     fail Mistake {
       advice: "For a double year such as 1713/4, give 1714, tick only 1 January, and untick every place.",
     }
   }
 
-  // The writer's year can be one more or one less than ours.
-  figures_between(@year, :year, earliest_year - 1, latest_year + 1) else fail Mistake {
-    advice: "Give a year from {earliest_year} to {latest_year}, with a ? for each lost figure, such as ??14.",
-  }
-}
-
-// Returns none unless the figures could be some number from `least` to `most`.
-fn figures_between(typed: Str, unit: Unit, least: Int, most: Int) -> Figures? {
-  claim if result is some(figures) {
-    says_figures(typed, unit, figures) and could_be_between(figures, unit, least, most)
-  }
-
-  claim every figures: Figures {
-    if says_figures(typed, unit, figures) and could_be_between(figures, unit, least, most) {
-      result == figures
+  if Figures.read(@year, :year) is some(figures) {
+    // The writer's year can be one more or one less than ours.
+    for year in earliest_year - 1..=latest_year + 1 {
+      if figures.allow(:year, year) { return figures }
     }
   }
 
-  figures = try Figures.read(typed, unit)
-  for number in least..=most {
-    if figures.allow(unit, number) { return figures }
+  fail Mistake {
+    advice: "Give a year from {earliest_year} to {latest_year}, with a ? for each lost figure, such as ??14.",
   }
-
-  none
 }
 
 pub fn Entry.years(self) -> Years {
@@ -214,9 +207,7 @@ pub fn Entry.fill(edit self, clues: Clues) {
 }
 
 fn entry_for(heading: Heading) -> HeadingEntry {
-  claim if can_type_day(heading.day) and can_be_typed(heading.year, :year, 499, 2101) {
-    result.says(heading)
-  }
+  claim if can_type_day(heading.day) and can_type_year(heading.year) { result.says(heading) }
 
   HeadingEntry {
     weekdays: heading.weekdays,
@@ -233,7 +224,6 @@ spec fn can_type_day(clue: DayClue) -> Bool {
   could_be_a_day(clue) and (clue.ending is none or clue.figures.items.size > 0)
 }
 
-spec fn can_be_typed(figures: Figures, unit: Unit, least: Int, most: Int) -> Bool {
-  figures.items == without_idle_zeros(figures.items, unit)
-    and could_be_between(figures, unit, least, most)
+spec fn can_type_year(figures: Figures) -> Bool {
+  could_be_a_year(figures) and figures.items == without_idle_zeros(figures.items, :year)
 }
