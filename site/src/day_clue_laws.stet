@@ -1,4 +1,5 @@
-// Knowing less about a day never rules a date out. Nothing here runs in the page.
+// What smudges, brackets and endings in a day must never do to the dates. Nothing here runs in the
+// page. The laws are `pub`, and each lemma is only a step toward the law above it.
 import ./calendar { Calendar, Day }
 import ./clues { Clues, Heading, could_write, fits }
 import ./day_clue { DayClue, spells_day }
@@ -8,32 +9,32 @@ import ./figures { Figure, Figures, notated }
 // In the day of a letter or its reply, replace any figures by a ? or by brackets that include them,
 // or leave off its ending, or both. The form is still accepted, and still has every date that it
 // had. So an ending never adds a date.
-pub proof fn smudging_loses_no_date(clear: Entry, smudged: Entry, clues: Clues, day: Day) {
+pub proof fn vaguer_day_loses_no_date(clear: Entry, vague: Entry, clues: Clues, day: Day) {
   require clear.says(clues) and fits(clues, day)
-  require smudges_day(clear.letter, smudged.letter) and smudges_day(clear.reply, smudged.reply)
-  require smudged == Entry { ..clear, letter: smudged.letter, reply: smudged.reply }
-  claim smudged.clues() returns looser and fits(looser, day)
+  require has_vaguer_day(clear.letter, vague.letter) and has_vaguer_day(clear.reply, vague.reply)
+  require vague == Entry { ..clear, letter: vague.letter, reply: vague.reply }
+  claim vague.clues() returns looser and fits(looser, day)
 
-  heading_loses_no_day(clear.letter, smudged.letter, clues.heading)
+  vaguer_heading_lemma(clear.letter, vague.letter, clues.heading)
   if clues.reply is some(reply) {
-    heading_loses_no_day(clear.reply, smudged.reply, reply.heading)
+    vaguer_heading_lemma(clear.reply, vague.reply, reply.heading)
   }
 }
 
-spec fn smudges_day(clear: HeadingEntry, smudged: HeadingEntry) -> Bool {
-  smudged == clear
-    or (smudged == HeadingEntry { ..clear, day: smudged.day } and any before: DayClue {
+spec fn has_vaguer_day(clear: HeadingEntry, vague: HeadingEntry) -> Bool {
+  vague == clear
+    or (vague == HeadingEntry { ..clear, day: vague.day } and any before: DayClue {
       any after: DayClue {
         spells_day(clear.day.trim().bytes, before)
-          and spells_day(smudged.day.trim().bytes, after)
-          and smudges(before.figures.items, after.figures.items)
+          and spells_day(vague.day.trim().bytes, after)
+          and includes_each(after.figures.items, before.figures.items)
           and (after.ending == before.ending or after.ending is none)
       }
     })
 }
 
-spec fn smudges(clear: [Figure], smudged: [Figure]) -> Bool {
-  smudged.size == clear.size and every i, figure in smudged { includes(figure, clear[i]) }
+spec fn includes_each(doubtful: [Figure], clear: [Figure]) -> Bool {
+  doubtful.size == clear.size and every i, figure in doubtful { includes(figure, clear[i]) }
 }
 
 spec fn includes(doubtful: Figure, clear: Figure) -> Bool {
@@ -41,20 +42,21 @@ spec fn includes(doubtful: Figure, clear: Figure) -> Bool {
   clear is :one_of(digits) and every digit in digits { readings.has(digit) }
 }
 
-proof fn heading_loses_no_day(clear: HeadingEntry, smudged: HeadingEntry, heading: Heading) {
-  require clear.says(heading) and smudges_day(clear, smudged)
-  claim smudged.heading() returns looser and every calendar: Calendar {
+// The law above for one heading, which it uses on the letter and then on the reply.
+proof fn vaguer_heading_lemma(clear: HeadingEntry, vague: HeadingEntry, heading: Heading) {
+  require clear.says(heading) and has_vaguer_day(clear, vague)
+  claim vague.heading() returns looser and every calendar: Calendar {
     every day: Day {
       if could_write(heading, calendar, day) { could_write(looser, calendar, day) }
     }
   }
 
-  if DayClue.read(smudged.day) is some(clue) {
+  if DayClue.read(vague.day) is some(clue) {
     prove every number in 1..=31 {
       if heading.day.allows(number) { clue.allows(number) }
     }
 
-    prove smudged.says(Heading { ..heading, day: clue })
+    prove vague.says(Heading { ..heading, day: clue })
   }
 }
 
@@ -85,8 +87,8 @@ pub proof fn th_changes_no_date(plain: Entry, ended: Entry, clues: Clues, day: D
     plain.clues() returns same and fits(same, day) == fits(clues, day)
   }
 
-  th_changes_no_day(plain.letter, ended.letter, clues.heading)
-  if clues.reply is some(reply) { th_changes_no_day(plain.reply, ended.reply, reply.heading) }
+  th_heading_lemma(plain.letter, ended.letter, clues.heading)
+  if clues.reply is some(reply) { th_heading_lemma(plain.reply, ended.reply, reply.heading) }
 }
 
 spec fn adds_th(plain: HeadingEntry, ended: HeadingEntry) -> Bool {
@@ -97,7 +99,8 @@ spec fn adds_th(plain: HeadingEntry, ended: HeadingEntry) -> Bool {
     })
 }
 
-proof fn th_changes_no_day(plain: HeadingEntry, ended: HeadingEntry, heading: Heading) {
+// The law above for one heading, which it uses on the letter and then on the reply.
+proof fn th_heading_lemma(plain: HeadingEntry, ended: HeadingEntry, heading: Heading) {
   require adds_th(plain, ended)
   claim if plain.says(heading) {
     ended.heading() returns same and has_same_days(same, heading)
