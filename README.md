@@ -240,7 +240,7 @@ It's in site/src, and the rules have no vars or views.
 
 | For | Files |
 |-|-|
-| Calendars | calendar, calendar_laws, easter, year_start, place, place_laws |
+| Calendars | calendar, calendar_laws, easter, year_start, place, place_laws, sweden |
 | Clues | figures, ending, day_clue, clues, day_clue_laws, entry, examples |
 | Finding dates | scan, search, relax |
 | Working out what to show | reading, day_count, dateline, citation, timeline_layout, wording |

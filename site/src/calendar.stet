@@ -75,9 +75,12 @@ pub fn Calendar.days_before_year(self, year: Int) -> Int {
   @epoch + 365 * years + years / 4 - @skipped_leap_days(years)
 }
 
+pub fn Calendar.is_after_leap_day(self, year: Int, month: Month) -> Bool {
+  Int(month) > Int(Month.february) and @is_leap(year)
+}
+
 pub fn Calendar.days_before_month(self, year: Int, month: Month) -> Int {
-  is_after_leap_day = Int(month) > Int(Month.february) and @is_leap(year)
-  if is_after_leap_day { month.days_before + 1 } else { month.days_before }
+  if @is_after_leap_day(year, month) { month.days_before + 1 } else { month.days_before }
 }
 
 pub fn Calendar.day_of(self, date: Date) -> Int {

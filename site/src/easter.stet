@@ -1,5 +1,5 @@
 // Easter, on which the French year began, is the first Sunday after the spring full moon.
-import ./calendar { Calendar, Date, Month, Weekday }
+import ./calendar { Calendar, Date, Month, Weekday, first_gregorian_day }
 
 pub fn easter(calendar: Calendar, year: Int) -> Int {
   require 1 <= year <= 10_000
@@ -11,6 +11,14 @@ pub fn easter(calendar: Calendar, year: Int) -> Int {
   equinox = calendar.day_of(Date { year, month: :march, day: 21 })
   full_moon = equinox + days_to_full_moon(calendar, year)
   full_moon + 7 - (full_moon + 1) % 7
+}
+
+// The Easter that a writer in this calendar had kept that year, as a calendar and a date in it.
+// Easter 1582 came before the reform, so even a Gregorian writer had kept the Julian one.
+pub fn kept_easter(calendar: Calendar, year: Int) -> (Calendar, Date) {
+  is_before_reform = easter(calendar, year) < first_gregorian_day
+  kept_in = if is_before_reform { Calendar.julian } else { calendar }
+  (kept_in, kept_in.date_of(easter(kept_in, year)))
 }
 
 // How long after 21 March the Church's tables put the full moon.

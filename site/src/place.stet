@@ -58,12 +58,6 @@ pub fn Place.used(self, calendar: Calendar, start: YearStart, day: Day) -> Bool 
   year < @known_from or is_on_record(self, start, year)
 }
 
-// Sweden left out the leap day of 1700, so it came to each Julian date a day early, until it added
-// a 30 February in 1712.
-pub fn fell_earlier_in_sweden(calendar: Calendar, day: Day) -> Bool {
-  calendar == :julian and julian(1, :march, 1700) <= day <= julian(29, :february, 1712)
-}
-
 // The table in README.md, read by dates. The code is held to this, so it mustn't use the tables
 // above.
 pub spec fn was_custom(place: Place, calendar: Calendar, start: YearStart, day: Day) -> Bool {

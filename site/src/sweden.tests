@@ -1,10 +1,10 @@
 // The page doesn't know Sweden's calendar of 1700 to 1712, but warns where that would matter.
 import test_tabs { BrowserTab, css, open_tab }
 import ./almanac { Leaf, almanacs }
-import ./calendar { Date, Month }
+import ./calendar { Month }
 import ./entry { Entry, HeadingEntry }
 import ./helpers { link_to, old_style, open_letter }
-import ./place { Place, fell_earlier_in_sweden }
+import ./place { Place }
 import ./year_start { YearStart }
 
 with test_tabs

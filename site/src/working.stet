@@ -1,12 +1,14 @@
 // The day counting behind one date, step by step.
 import icons { Icon }
-import ./calendar { Calendar, Day, Month, Weekday, first_gregorian_day, weekday_of }
+import ./calendar { Calendar, Date, Day, Weekday, first_gregorian_day, weekday_of }
 import ./citation { citation }
 import ./clues { Clues, Heading, Reply }
 import ./day_count { Step, calendar_gap, day_count }
-import ./place { Place, fell_earlier_in_sweden }
+import ./easter { kept_easter }
+import ./place { Place }
 import ./reading { Reading, WrittenYear, answers, letter_readings, places_allowing, readings }
 import ./sharing
+import ./sweden { needs_sweden_warning }
 import ./wording { date_text, either }
 import ./year_start { YearStart }
 
@@ -18,11 +20,8 @@ pub view Working(clues: Clues, day: Day) {
     for reading in letter_readings(clues, day) key reading.calendar {
       <div class="in-{reading.calendar.name}">
         <h3>"{date_text(reading.date)}, {reading.calendar.label}"</h3>
-        if clues.heading.places.is_empty() and fell_earlier_in_sweden(reading.calendar, day) {
-          <p class="sweden">
-            "In Sweden, whose calendar this page doesn't know, {date_text(reading.date)} fell a day "
-            "earlier than the Julian one."
-          </p>
+        if needs_sweden_warning(clues.heading, reading.calendar, day) {
+          <SwedenWarning date={reading.date}/>
         }
         <ol>
           if not clues.heading.places.is_empty() {
@@ -43,6 +42,13 @@ pub view Working(clues: Clues, day: Day) {
       </div>
     }
   </section>
+}
+
+view SwedenWarning(date: Date) {
+  <p class="sweden">
+    "In Sweden, whose calendar this page doesn't know, {date_text(date)} fell a day earlier than "
+    "the Julian one."
+  </p>
 }
 
 view PlaceNotes(heading: Heading, calendar: Calendar, day: Day) {
@@ -82,13 +88,9 @@ fn start_text(start: YearStart, reading: Reading) -> Text {
   if start == :pisan { return "the 25 March before ours" }
   if start != :easter { return start.label }
 
-  // Easter 1582 came before the reform, so even a Gregorian writer had kept the Julian one.
-  year = reading.date.year
-  is_before_reform = start.day_in(reading.calendar, year) < first_gregorian_day
-  kept_in = if is_before_reform { Calendar.julian } else { reading.calendar }
-  easter = date_text(kept_in.date_of(start.day_in(kept_in, year)))
+  (kept_in, date) = kept_easter(reading.calendar, reading.date.year)
   remark = if kept_in == reading.calendar { "" } else { ", {kept_in.label}" }
-  "Easter Sunday ({easter}{remark})"
+  "Easter Sunday ({date_text(date)}{remark})"
 }
 
 view CountStep(reading: Reading, day: Day) {
@@ -108,7 +110,7 @@ view CountStep(reading: Reading, day: Day) {
 
 fn explain_step(step: Step, reading: Reading) -> Text {
   date = reading.date
-  has_leap_day = Int(date.month) > Int(Month.february) and reading.calendar.is_leap(date.year)
+  has_leap_day = reading.calendar.is_after_leap_day(date.year, date.month)
   match step {
     :before_year_one => "From day 0, in 4713 BC, to AD 1"
     :whole_years => "{(date.year - 1).with_commas()} whole years of 365 days"

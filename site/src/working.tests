@@ -1,6 +1,6 @@
 import test_tabs { css, open_tab }
 import ./almanac { recorded_easter }
-import ./calendar { Date }
+import ./calendar { Month }
 import ./entry { Entry, HeadingEntry }
 import ./helpers { link_to, old_style, open_letter }
 
