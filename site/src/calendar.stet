@@ -14,30 +14,30 @@ pub table Calendar | label: Str  | epoch: Int {
   gregorian        | "Gregorian" | 1_721_425
 }
 
-pub table Weekday | label: Str {
-  monday          | "Monday"
-  tuesday         | "Tuesday"
-  wednesday       | "Wednesday"
-  thursday        | "Thursday"
-  friday          | "Friday"
-  saturday        | "Saturday"
-  sunday          | "Sunday"
+pub table Weekday | label: Str  | short_label: Str {
+  monday          | "Monday"    | "Mon"
+  tuesday         | "Tuesday"   | "Tue"
+  wednesday       | "Wednesday" | "Wed"
+  thursday        | "Thursday"  | "Thu"
+  friday          | "Friday"    | "Fri"
+  saturday        | "Saturday"  | "Sat"
+  sunday          | "Sunday"    | "Sun"
 }
 
 // The counts of days are those of a year with no leap day.
-pub table Month | label: Str  | days: Int | days_before: Int {
-  january       | "January"   | 31        | 0
-  february      | "February"  | 28        | 31
-  march         | "March"     | 31        | 59
-  april         | "April"     | 30        | 90
-  may           | "May"       | 31        | 120
-  june          | "June"      | 30        | 151
-  july          | "July"      | 31        | 181
-  august        | "August"    | 31        | 212
-  september     | "September" | 30        | 243
-  october       | "October"   | 31        | 273
-  november      | "November"  | 30        | 304
-  december      | "December"  | 31        | 334
+pub table Month | label: Str  | short_label: Str | days: Int | days_before: Int {
+  january       | "January"   | "Jan"            | 31        | 0
+  february      | "February"  | "Feb"            | 28        | 31
+  march         | "March"     | "Mar"            | 31        | 59
+  april         | "April"     | "Apr"            | 30        | 90
+  may           | "May"       | "May"            | 31        | 120
+  june          | "June"      | "Jun"            | 30        | 151
+  july          | "July"      | "Jul"            | 31        | 181
+  august        | "August"    | "Aug"            | 31        | 212
+  september     | "September" | "Sep"            | 30        | 243
+  october       | "October"   | "Oct"            | 31        | 273
+  november      | "November"  | "Nov"            | 30        | 304
+  december      | "December"  | "Dec"            | 31        | 334
 }
 
 pub Calendar is Json

@@ -80,10 +80,10 @@ view ReplyFields(edit entry: Entry) {
 
 view DateFields(edit heading: HeadingEntry) {
   <Choices legend="Weekday" class="weekdays" options={Weekday.all} ticked={edit @heading.weekdays}>
-    view label(weekday) { {weekday.label.first_bytes(3)} }
+    view label(weekday) { {weekday.short_label} }
   </Choices>
   <Choices legend="Month" class="months" options={Month.all} ticked={edit @heading.months}>
-    view label(month) { {month.label.first_bytes(3)} }
+    view label(month) { {month.short_label} }
   </Choices>
   <div class="pair">
     <label>"Day" <FiguresField name="day" typed={edit @heading.day}/></label>

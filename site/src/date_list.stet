@@ -4,7 +4,7 @@ import extra/data_table { Query }
 import ./calendar { Calendar, Day, weekday_of }
 import ./clues { Clues }
 import ./reading { answers, letter_readings }
-import ./wording { either, short_date_text }
+import ./wording { day_and_month_text, short_date_text, written_years_text }
 
 const smallest_page = 10
 
@@ -59,9 +59,8 @@ pub view DateList(clues: Clues, days: [Day], chosen: Int, on.choose: Day) {
 
 view Written(clues: Clues, day: Day) {
   for reading in letter_readings(clues, day) key reading.calendar {
-    years = either(reading.years.map(year => "{year.number}"))
     <div class="written in-{reading.calendar.name}">
-      "{reading.date.day} {reading.date.month.label.first_bytes(3)} {years} "
+      "{day_and_month_text(reading.date)} {written_years_text(reading)} "
       <span class="calendar">{reading.calendar.label}</span>
     </div>
   }
@@ -81,7 +80,7 @@ fn column(field: Str, label: Str) -> data_table.Column {
 }
 
 fn real_date(day: Day) -> Text {
-  "{weekday_of(day).label.first_bytes(3)} {short_date_text(Calendar.gregorian.date_of(day))}"
+  "{weekday_of(day).short_label} {short_date_text(Calendar.gregorian.date_of(day))}"
 }
 
 fn waits(clues: Clues, day: Day) -> Text {

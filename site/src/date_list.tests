@@ -1,6 +1,7 @@
 import test_tabs { css, open_tab }
 import ./almanac { Case, Dating, Era, Finding }
 import ./helpers { link_to }
+import ./wording { either }
 
 with test_tabs
 

@@ -1,9 +1,9 @@
 // What to try when nothing fits.
-import ./calendar { Day, weekday_of }
+import ./calendar { Day }
 import ./clues { Clues }
 import ./reading { Reading, answers, letter_readings, readings }
 import ./relax { Part, Offer, offers }
-import ./wording { date_text, either }
+import ./wording { calendar_date_text, day_text, either, written_years_text }
 import ./year_start { YearStart }
 
 const dates_shown = 2
@@ -88,22 +88,19 @@ fn outcome(offer: Offer, day: Day) -> Text {
 }
 
 fn describe(day: Day, ways: [Reading], doubted: Part?) -> Text {
-  dates = ways.map(reading => {
-    "{date_text(reading.date)} ({reading.calendar.label}{year_note(reading, doubted)})"
-  })
-
-  "{weekday_of(day).label}, {either(dates)}"
+  dates = ways.map(it => calendar_date_text(it.date, it.calendar, note: year_note(it, doubted)))
+  day_text(day, dates)
 }
 
 // A date has the historians' year, which shows neither the writer's own nor when that began.
-fn year_note(reading: Reading, doubted: Part?) -> Text {
+fn year_note(reading: Reading, doubted: Part?) -> Text? {
   match doubted {
-    some(:year) => ", written {either(reading.years.map(year => "{year.number}"))}"
+    some(:year) => "written {written_years_text(reading)}"
     some(:year_start | :place) => {
       starts = reading.years.flat_map(year => year.starts.map(start => "{start.label}"))
-      if starts.size == YearStart.all.size { return ", any start of the year" }
-      ", year from {either(starts)}"
+      if starts.size == YearStart.all.size { return "any start of the year" }
+      "year from {either(starts)}"
     }
-    else => ""
+    else => none
   }
 }

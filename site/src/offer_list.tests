@@ -1,10 +1,11 @@
 import test_tabs { BrowserTab, css, open_tab }
 import ./almanac { Case, Dating, almanacs }
-import ./calendar { Calendar }
+import ./calendar { Calendar, weekday_of }
 import ./clues { Delay, Heading, Reply, Years }
 import ./entry { Entry, HeadingEntry }
 import ./helpers { link_to, offer_lines, open_letter }
 import ./relax { Clue }
+import ./wording { date_text }
 import ./year_start { YearStart }
 
 with test_tabs

@@ -3,7 +3,7 @@ import ./calendar { Calendar, Day }
 import ./clues { Clues, allows }
 import ./search { Found }
 import ./timeline_layout { Mark, elbow_room, marks, percent_along, ticks }
-import ./wording { date_text }
+import ./wording { calendar_date_text, day_and_month_text }
 
 // These are percentages of the timeline's width.
 const room_for_a_seal = 1.5
@@ -68,14 +68,13 @@ view Lane(clues: Clues, calendar: Calendar, found: Found, chosen: Day?, on.choos
 }
 
 fn describe(mark: Mark, calendar: Calendar) -> Text {
-  first = "{date_text(calendar.date_of(mark.days[0]))} ({calendar.label})"
+  first = calendar_date_text(calendar.date_of(mark.days[0]), calendar)
   if mark.days.size == 1 { first } else { "{first} and {(mark.days.size - 1).with_commas()} more" }
 }
 
 fn label(day: Day, calendar: Calendar, clues: Clues) -> Text {
   date = calendar.date_of(day)
-  if clues.years.to - clues.years.from > 2 { return "{date.year}" }
-  "{date.day} {date.month.label.first_bytes(3)}"
+  if clues.years.to - clues.years.from > 2 { "{date.year}" } else { day_and_month_text(date) }
 }
 
 // Pressing a shared mark again steps through its days.

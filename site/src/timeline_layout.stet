@@ -53,9 +53,7 @@ pub fn elbow_room(row: [Mark]) -> F64 {
 pub fn ticks(years: Years) -> List<Tick> {
   if years.from == years.to {
     quarters = [Month.january, Month.april, Month.july, Month.october]
-    return quarters.map(
-      month => tick(years, years.from, month, "{month.label.first_bytes(3)} {years.from}")
-    )
+    return quarters.map(month => tick(years, years.from, month, "{month.short_label} {years.from}"))
   }
 
   span = years.to - years.from

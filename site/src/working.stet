@@ -9,7 +9,7 @@ import ./place { Place }
 import ./reading { Reading, WrittenYear, answers, letter_readings, places_allowing, readings }
 import ./sharing
 import ./sweden { needs_sweden_warning }
-import ./wording { date_text, either }
+import ./wording { calendar_date_text, date_text, day_text, either }
 import ./year_start { YearStart }
 
 const replies_shown = 3
@@ -130,9 +130,7 @@ view WeekdayStep(day: Day) {
     </p>
     <div class="week" aria-hidden="true">
       for weekday in Weekday.all {
-        <span class.found={weekday == weekday_of(day)}>
-          "{Int(weekday)} {weekday.label.first_bytes(3)}"
-        </span>
+        <span class.found={weekday == weekday_of(day)}>"{Int(weekday)} {weekday.short_label}"</span>
       }
     </div>
   </li>
@@ -162,9 +160,9 @@ view ReplyStep(reply: Reply, day: Day, replies: [Day]) {
     <h4>"Wait {reply.delay.least} to {reply.delay.most.with_noun("day", "days")} for the reply"</h4>
     for later in replies[..min(replies.size, replies_shown)] {
       ways = readings(reply.heading, later)
-      names = ways.map(it => "{date_text(it.date)} ({it.calendar.label})")
+      dates = ways.map(it => calendar_date_text(it.date, it.calendar))
       <p>
-        "{weekday_of(later).label}, {either(names)} is day {later.with_commas()}, which is "
+        "{day_text(later, dates)} is day {later.with_commas()}, which is "
         "{(later - day).with_noun("day", "days")} later." {year_remark(ways)}
       </p>
       for way in ways key way.calendar {
