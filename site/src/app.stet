@@ -3,8 +3,8 @@ import router
 import widgets/menus
 import widgets/toasts
 import widgets/tooltips
-import ./clue_form { ClueForm, Sheet, Unfinished }
-import ./clues { Clues }
+import ./clue_form { ClueForm, Unfinished }
+import ./clues { Clues, Sheet }
 import ./entry { Entry }
 import ./examples { examples }
 import ./findings { Findings }

@@ -1,11 +1,10 @@
 // The form. A letter and its reply have the same fields.
 import widgets/tabs
 import ./calendar { Calendar, Month, Weekday }
+import ./clues { Sheet }
 import ./entry { Entry, HeadingEntry, Mistake }
 import ./place { Place }
 import ./year_start { YearStart }
-
-pub type Sheet = letter | reply
 
 pub view ClueForm(edit entry: Entry, edit sheet: Sheet, ...section) {
   <section class="panel clues" aria-label="Clues" ...>

@@ -21,6 +21,9 @@ pub data Years { from: Year, to: Year } where from <= to
 // The days from the writing of the letter to the writing of its reply, including both ends.
 pub data Delay { least: Wait, most: Wait } where least <= most
 
+// The two papers, each of which has a heading. The page calls them by these names.
+pub type Sheet = letter | reply
+
 // The date at the head of a letter. Each list has what's possible, and is empty if anything is.
 pub data Heading {
   weekdays: List<Weekday> = [],

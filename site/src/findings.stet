@@ -1,6 +1,6 @@
 // What the search found.
 import ./calendar { Day }
-import ./clues { Clues, Heading, Years }
+import ./clues { Clues, Heading, Sheet, Years }
 import ./date_list { DateList }
 import ./offer_list { OfferList }
 import ./papers { Papers }
@@ -27,8 +27,8 @@ pub view Findings(clues: Clues, on.relax: Clues) {
   <section class="panel">
     <hgroup id="verdict" role="status" tabindex="-1">
       <h2>{verdict(@found.days.size)}</h2>
-      <LoneSmudgeNote sheet="letter" heading={clues.heading}/>
-      if clues.reply is some(reply) { <LoneSmudgeNote sheet="reply" heading={reply.heading}/> }
+      <LoneSmudgeNote sheet={:letter} heading={clues.heading}/>
+      if clues.reply is some(reply) { <LoneSmudgeNote sheet={:reply} heading={reply.heading}/> }
       for place in clues.changing_places() { <p class="change">{change_text(place)}</p> }
       <p>
         "The search covers every day {span_text(clues.years)}."
@@ -52,10 +52,10 @@ pub view Findings(clues: Clues, on.relax: Clues) {
 }
 
 // One ? may have been typed for a blot that hides two figures.
-view LoneSmudgeNote(sheet: Str, heading: Heading) {
+view LoneSmudgeNote(sheet: Sheet, heading: Heading) {
   if heading.day.figures.is_lone_smudge() {
     <p class="lone-smudge">
-      "A lone ? in the {sheet}'s day means 1 to 9. Type ?? if it may have two figures."
+      "A lone ? in the {sheet.name}'s day means 1 to 9. Type ?? if it may have two figures."
     </p>
   }
 }

@@ -1,6 +1,6 @@
 // What to try when nothing fits.
 import ./calendar { Day }
-import ./clues { Clues }
+import ./clues { Clues, Sheet }
 import ./reading { Reading, answers, letter_readings, readings }
 import ./relax { Part, Offer, offers }
 import ./wording { calendar_date_text, day_text, either, written_years_text }
@@ -52,8 +52,8 @@ view OfferRow(offer: Offer, on.accept) {
 
 fn title_of(offer: Offer) -> Text {
   match (offer.clue, offer.clues.reply) {
-    (:letter(part), _) => doubt(part, "letter")
-    (:reply(part), _) => doubt(part, "reply")
+    (:letter(part), _) => doubt(part, :letter)
+    (:reply(part), _) => doubt(part, :reply)
     (:first_year, _) => "Start the range in {offer.clues.years.from}"
     (:last_year, _) => "End the range in {offer.clues.years.to}"
     (:least_delay, some(reply)) =>
@@ -64,13 +64,13 @@ fn title_of(offer: Offer) -> Text {
   }
 }
 
-fn doubt(part: Part, sheet: Str) -> Text {
+fn doubt(part: Part, sheet: Sheet) -> Text {
   match part {
-    :weekday | :month | :place => "Doubt the {sheet}'s {part.name}"
-    :day => "Doubt the {sheet}'s day of the month"
-    :year => "Doubt the {sheet}'s written year"
-    :calendar => "Allow the {sheet} either calendar"
-    :year_start => "Allow the {sheet} any start of the year"
+    :weekday | :month | :place => "Doubt the {sheet.name}'s {part.name}"
+    :day => "Doubt the {sheet.name}'s day of the month"
+    :year => "Doubt the {sheet.name}'s written year"
+    :calendar => "Allow the {sheet.name} either calendar"
+    :year_start => "Allow the {sheet.name} any start of the year"
   }
 }
 
