@@ -6,6 +6,19 @@ with test_tabs
 
 const verdict = "#verdict h2"
 
+test "the example in README.md runs as shown" {
+  tab = open_tab("/")
+  for control in ["New letter", "Tue", "Feb", "England"] { tab.click(control) }
+  tab.type("Day", "9")
+  tab.type("Year as written", "171?")
+  expect tab.value("From year") == "1700" and tab.value("To year") == "1750"
+  expect tab.texts(css(verdict)) == ["2 dates fit"]
+  expect tab.texts(css("#dates td"))
+    == ["Tue 20 Feb 1714", "9 Feb 1714 or 1713 Julian", "Tue 20 Feb 1720", "9 Feb 1719 Julian"]
+  tab.click("Tue 20 Feb 1720")
+  expect tab.texts(css("cite")) == ["Tuesday, 9 February 1719/20 O.S. (20 February 1720 N.S.)"]
+}
+
 test "each clue narrows the dates, and taking it back widens them" {
   tab = open_tab("/")
   expect tab.texts(css(verdict)) == ["15 dates fit"]

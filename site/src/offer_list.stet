@@ -2,7 +2,7 @@
 import ./calendar { Day }
 import ./clues { Clues, Sheet }
 import ./reading { Reading, answers, letter_readings, readings }
-import ./relax { Part, Offer, offers }
+import ./relax { Offer, Part, offers }
 import ./wording { calendar_date_text, day_text, either, written_years_text }
 import ./year_start { YearStart }
 
